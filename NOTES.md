@@ -1,0 +1,15 @@
+# Notes
+
+## Open questions about the spec
+- **What does "yields the new one" mean for an item that the user's test calls unchanged?** We trust the test. The old item is kept as it is, even if it differs from the new one in a way that the test ignores.
+- **Is a float an orderable key?** Yes, apart from NaN. A key that isn't equal to itself can't be matched or sorted, so it's refused.
+- **Does "about n log n" cover applying?** We read it as planning only. Applying a step costs what that edit costs on a List.
+
+## Rules that must always hold
+1. Applying the steps in order to my old list gives me my new one.
+2. Every index is valid for the list as it stands when its step runs.
+3. An item whose key is in both lists is never removed or inserted, and is updated only if it has changed.
+4. No script that keeps those items, and moves one at a time, uses fewer moves. Identical lists need no steps.
+5. Lists with a duplicate key are refused, and no others are, unless a key can't be ordered.
+6. Steps that don't fit my list are refused, and leave it as it was.
+7. Planning takes about n log n time, however the lists are arranged.
