@@ -2,6 +2,9 @@
 
 pub module
 
+import ./src/matching
+import ./src/script
+
 // One edit to a list. Each index refers to the list as it stands when the step runs.
 pub type Step<T> =
   | remove(Size)      // Takes out the item at this index.
@@ -9,11 +12,38 @@ pub type Step<T> =
   | update(Size, T)   // Replaces the item at this index.
   | move(Size, Size)  // Takes out the item at the first index, and puts it back to have the second.
 
+// Why two lists were refused: `:duplicate(side, first, second)` if the items at two positions have
+// the same key, or `:unordered(side, at)` if a key isn't equal to itself, as a NaN isn't.
+pub type BadKey = matching.BadKey
+
+// Which list had the bad key: `:old_list` or `:new_list`.
+pub type Side = matching.Side
+
 // The step at position `step` has an index outside the list, which would have had `size` items.
 pub data BadIndex { step: Size, size: Size }
 
 BadIndex is Shown {
   fn text(self) -> Text { "step {@step} has an index outside a list of size {@size}" }
+}
+
+// Returns the steps that turn `old_items` into `new_items`, with as few moves as possible.
+//
+// `key` is called once for each item. `has_changed` is called once for each key that's in both
+// lists, with the old item and then the new one. The removals come first, from the back. The other
+// steps follow in the new list's order, and an item that moves is updated after its move.
+pub fn plan<T: Copy, K: Ordered>(
+  old_items: [T],
+  new_items: [T],
+  key: fn(T) -> K,
+  has_changed: fn(T, T) -> Bool,
+) -> List<Step<T>> fails BadKey {
+  sources = matching.find_sources(old_items.map(key), new_items.map(key))
+  script.write(
+    old_items.size,
+    sources,
+    (from, to) => has_changed(old_items[from], new_items[to]),
+    at => new_items[at],
+  )
 }
 
 // Runs the steps on a list, in order. Steps may come from elsewhere, so it checks them all first,
