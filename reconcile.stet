@@ -31,18 +31,31 @@ BadIndex is Shown {
 // `key` is called once for each item. `has_changed` is called once for each key that's in both
 // lists, with the old item and then the new one. The removals come first, from the back. The other
 // steps follow in the new list's order, and an item that moves is updated after its move.
-pub fn plan<T: Copy, K: Ordered>(
+pub fn plan<T: Copy + Owned, K: Ordered>(
   old_items: [T],
   new_items: [T],
   key: fn(T) -> K,
   has_changed: fn(T, T) -> Bool,
 ) -> List<Step<T>> fails BadKey {
+  plan_with(old_items, new_items, key, has_changed, at => new_items[at])
+}
+
+// Plans as `plan` does, but an insert or an update holds `carry(at)` in place of a copy of
+// `new_items[at]`. That suits items that can't be copied, and steps for a list of something else,
+// such as each item's widget.
+pub fn plan_with<T, K: Ordered, P: Owned>(
+  old_items: [T],
+  new_items: [T],
+  key: fn(T) -> K,
+  has_changed: fn(T, T) -> Bool,
+  carry: fn(Size) -> P,
+) -> List<Step<P>> fails BadKey {
   sources = matching.find_sources(old_items.map(key), new_items.map(key))
   script.write(
     old_items.size,
     sources,
     (from, to) => has_changed(old_items[from], new_items[to]),
-    at => new_items[at],
+    carry,
   )
 }
 

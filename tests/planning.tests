@@ -1,6 +1,6 @@
 // Tests `plan` as a user would call it, against rules that are written from the spec.
 import random
-import reconcile { Step, apply, plan }
+import reconcile { Step, apply, plan, plan_with }
 
 data Row { id: Int, version: Int = 0 }
 
@@ -53,6 +53,33 @@ test "a key can borrow from its item" {
   (ann, bo) = (Person { name: "Ann", age: 30 }, Person { name: "Bo", age: 4 })
   steps = plan([ann, bo], [bo], person => person.name[..], (a, b) => a.age != b.age)
   expect steps == [:remove(0)]
+}
+
+unique type Widget { id: Int }
+
+fn widgets_of(ids: [Int]) -> List<Widget> { ids.map(id => Widget { id }) }
+
+test "items that can't be copied are planned by their positions" {
+  steps = plan_with(widgets_of([1, 2]), widgets_of([2, 3]), w => w.id, (_, _) => false, at => at)
+  expect steps == [:remove(0), :insert(1, 1)]
+}
+
+test "steps can build and rearrange widgets, and only the new one is built" {
+  (old_ids, new_ids) = ([1, 2, 3], [3, 4, 1])
+  var widgets = widgets_of(old_ids), built = 0
+  steps = plan_with(
+    old_ids,
+    new_ids,
+    id => id,
+    (_, _) => false,
+    at => {
+      built += 1
+      Widget { id: new_ids[at] }
+    },
+  )
+
+  apply(edit widgets, steps)
+  expect widgets.map(widget => widget.id) == new_ids and built == 1
 }
 
 // Plans, and runs the steps one at a time, checking that each is needed. Returns how many moved.
