@@ -31,7 +31,7 @@ BadIndex is Shown {
 // `key` is called once for each item. `has_changed` is called once for each key that's in both
 // lists, with the old item and then the new one. The removals come first, from the back. The other
 // steps follow in the new list's order, and an item that moves is updated after its move.
-pub fn plan<T: Copy + Owned, K: Ordered>(
+pub fn plan<T: Copy, K: Ordered>(
   old_items: [T],
   new_items: [T],
   key: fn(T) -> K,
@@ -43,13 +43,15 @@ pub fn plan<T: Copy + Owned, K: Ordered>(
 // Plans as `plan` does, but an insert or an update holds `carry(at)` in place of a copy of
 // `new_items[at]`. That suits items that can't be copied, and steps for a list of something else,
 // such as each item's widget.
-pub fn plan_with<T, K: Ordered, P: Owned>(
+pub fn plan_with<T, K: Ordered, P>(
   old_items: [T],
   new_items: [T],
   key: fn(T) -> K,
   has_changed: fn(T, T) -> Bool,
   carry: fn(Size) -> P,
 ) -> List<Step<P>> fails BadKey {
+  from carry
+
   sources = matching.find_sources(old_items.map(key), new_items.map(key))
   script.write(
     old_items.size,

@@ -11,6 +11,8 @@ pub fn write<P>(
   has_changed: fn(Size, Size) -> Bool,
   carry: fn(Size) -> P,
 ) -> List<Step<P>> {
+  from carry
+
   is_kept = mark_kept(old_size, sources)
   stays = increasing.mark_longest(sources)
   var steps = List<Step<P>>(), indexes = Indexes.new(old_size)

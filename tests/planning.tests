@@ -55,6 +55,11 @@ test "a key can borrow from its item" {
   expect steps == [:remove(0)]
 }
 
+test "an item can be a borrow" {
+  steps = plan(["a", "b"], ["b", "c"], word => word, (a, b) => a != b)
+  expect steps == [:remove(0), :insert(1, "c")]
+}
+
 unique type Widget { id: Int }
 
 fn widgets_of(ids: [Int]) -> List<Widget> { ids.map(id => Widget { id }) }
