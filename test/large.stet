@@ -1,0 +1,61 @@
+// Plans lists of a million items in several arrangements, and prints how long each took. A plan
+// that took quadratic time would need many minutes.
+import random
+import reconcile
+
+const size = 1_000_000
+const time_limit = 60s
+
+data Counts { removes: Int = 0, inserts: Int = 0, updates: Int = 0, moves: Int = 0 }
+
+fn timed_counts(name: Str, old_ids: [Int], new_ids: [Int]) -> Counts {
+  start = Clock.monotonic()
+  steps = reconcile.plan(old_ids, new_ids, id => id, (_, _) => false)
+  elapsed = Clock.monotonic() - start
+  Console.print("{name}: {steps.size} steps in {elapsed}")
+  if elapsed > time_limit { panic("planning took too long") }
+
+  Counts {
+    removes: steps.count(step => step is :remove(_)),
+    inserts: steps.count(step => step is :insert(_, _)),
+    updates: steps.count(step => step is :update(_, _)),
+    moves: steps.count(step => step is :move(_, _)),
+  }
+}
+
+fn check(name: Str, old_ids: [Int], new_ids: [Int], expected: Counts) {
+  counts = timed_counts(name, old_ids, new_ids)
+  if counts != expected { panic("expected {expected}, but got {counts}") }
+}
+
+fn shuffled(ids: [Int], seed: Int) -> List<Int> {
+  var rng = random.new(seed), mixed = copy ids
+  rng.shuffle(edit mixed)
+  mixed
+}
+
+// Applying a step shifts the items after it, so this uses a shorter list.
+fn check_applying(ids: [Int]) {
+  var list = shuffled(ids[..ids.size * 9 / 10], 3)
+  wanted = shuffled(ids[ids.size / 10..], 4)
+  steps = reconcile.plan(list, wanted, id => id, (_, _) => false)
+  start = Clock.monotonic()
+  reconcile.apply(edit list, steps)
+  Console.print("applied to {list.size} shuffled items in {Clock.monotonic() - start}")
+  if list != wanted { panic("the steps didn't give the new list") }
+}
+
+fn main() {
+  ids = List.filled_by(size, id => id)
+  mixed = shuffled(ids, 1)
+  check("identical", ids, ids, Counts {})
+  check("reversed", mixed, mixed.reversed(), Counts { moves: size - 1 })
+  check("rotated", ids, ids[size / 4..] + ids[..size / 4], Counts { moves: size / 4 })
+  check("replaced", ids, ids.map(id => id + size), Counts { removes: size, inserts: size })
+
+  // A random order's longest increasing subsequence has close to 2 * sqrt(size) items.
+  unmoved = size - timed_counts("shuffled", mixed, shuffled(ids, 2)).moves
+  if not (1900 < unmoved < 2100) { panic("{unmoved} items weren't moved") }
+
+  check_applying(ids[..50_000])
+}
