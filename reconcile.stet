@@ -3,6 +3,7 @@
 pub module
 
 import ./src/matching
+import ./src/model { all_fit, applied, size_after }
 import ./src/script
 
 // One edit to a list. Each index refers to the list as it stands when the step runs.
@@ -64,8 +65,14 @@ pub fn plan_with<T, K: Ordered, P>(
 // Runs the steps on a list, in order. Steps may come from elsewhere, so it checks them all first,
 // and a failure leaves the list as it was.
 pub fn apply<T>(edit list: List<T>, take steps: List<Step<T>>) fails BadIndex {
+  claim succeeds == all_fit(old list.size, old steps)
+  claim identical(list, if succeeds { applied(old list, old steps) } else { old list })
+
   check_indexes(list.size, steps)
-  for step in take steps {
+  for done, step in take steps {
+    invariant list.size == size_after(old list.size, (old steps)[..done])
+    invariant identical(list, applied(old list, (old steps)[..done]))
+
     match take step {
       :remove(at) => _ = list.remove(at)
       :insert(at, item) => list.insert(at, item)
@@ -76,8 +83,13 @@ pub fn apply<T>(edit list: List<T>, take steps: List<Step<T>>) fails BadIndex {
 }
 
 fn check_indexes<T>(first_size: Size, steps: [Step<T>]) fails BadIndex {
+  claim succeeds == all_fit(first_size, steps)
+
   var size = first_size
   for position, step in steps {
+    invariant size == size_after(first_size, steps[..position])
+    invariant all_fit(first_size, steps[..position])
+
     size = match step {
       :remove(at) if at < size => size - 1
       :insert(at, _) if at <= size => size + 1
