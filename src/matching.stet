@@ -24,12 +24,28 @@ table side_name(side: Side) -> Str {
 
 // For each new key, returns its position among the old keys, or none if it isn't there.
 pub fn find_sources<K: Ordered>(old_keys: [K], new_keys: [K]) -> List<Size?> fails BadKey {
+  claim succeeds == (are_usable(old_keys) and are_usable(new_keys))
+  claim if succeeds { are_sources(old_keys, new_keys, result) }
+
   old_order = key_order(old_keys, :old_list)
   new_order = key_order(new_keys, :new_list)
 
   var sources = List<Size?>.filled(new_keys.size, none), passed: Size = 0
-  for target in new_order {
-    while passed < old_order.size and old_keys[old_order[passed]] < new_keys[target] { passed += 1 }
+  for rank, target in new_order {
+    invariant sources.size == new_keys.size and passed <= old_order.size
+    invariant every done in 0..rank {
+      is_source(old_keys, new_keys[new_order[done]], sources[new_order[done]])
+    }
+
+    invariant every later in rank..new_order.size { sources[new_order[later]] is none }
+    invariant rank == new_order.size
+      or every i in 0..passed { old_keys[old_order[i]] < new_keys[new_order[rank]] }
+
+    while passed < old_order.size and old_keys[old_order[passed]] < new_keys[target] {
+      invariant every i in 0..passed { old_keys[old_order[i]] < new_keys[target] }
+
+      passed += 1
+    }
 
     if passed < old_order.size and old_keys[old_order[passed]] == new_keys[target] {
       sources[target] = old_order[passed]
@@ -41,6 +57,17 @@ pub fn find_sources<K: Ordered>(old_keys: [K], new_keys: [K]) -> List<Size?> fai
 
 // Returns the keys' positions, from the least key's to the greatest's.
 fn key_order<K: Ordered>(keys: [K], side: Side) -> List<Size> fails BadKey {
+  claim succeeds == are_usable(keys)
+  claim if succeeds {
+    result.size == keys.size and every at in result { at < keys.size }
+  }
+
+  claim if succeeds {
+    every at in 0..keys.size { result.has(at) }
+  }
+
+  claim if succeeds { result.sorted((a, b) => keys[a] <= keys[b]) }
+
   if keys.find_where(key => key != key) is some(at) { fail :unordered(side, at) }
 
   var order = List<Size>.filled_by(keys.size, at => at)
@@ -51,4 +78,25 @@ fn key_order<K: Ordered>(keys: [K], side: Side) -> List<Size> fails BadKey {
   }
 
   order
+}
+
+// Whether each key is equal to itself, and to no other.
+pub spec fn are_usable<K: Equal>(keys: [K]) -> Bool {
+  every j in 0..keys.size {
+    keys[j] == keys[j] and every i in 0..j { keys[i] != keys[j] }
+  }
+}
+
+// Whether `sources` says where each new key is among the old ones.
+pub spec fn are_sources<K: Equal>(old_keys: [K], new_keys: [K], sources: [Size?]) -> Bool {
+  sources.size == new_keys.size
+    and every at, source in sources { is_source(old_keys, new_keys[at], source) }
+}
+
+spec fn is_source<K: Equal>(old_keys: [K], key: K, source: Size?) -> Bool {
+  if source is some(at) {
+    at < old_keys.size and old_keys[at] == key
+  } else {
+    not old_keys.has(key)
+  }
 }
