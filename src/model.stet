@@ -11,7 +11,7 @@ pub spec fn fits<T>(size: Int, step: Step<T>) -> Bool {
 }
 
 pub spec fn size_after<T>(size: Int, steps: [Step<T>]) -> Int {
-  size + steps.count(step => step is :insert(_, _)) - steps.count(step => step is :remove(_))
+  size + counts(steps).inserts - counts(steps).removes
 }
 
 // Whether every index is valid at the moment when its step runs.
@@ -35,5 +35,49 @@ pub spec fn applied<T>(start: [T], steps: [Step<T>]) -> [T] {
     :insert(at, item) => inserted(list, at, item)
     :update(at, item) => list.with_item_at(at, item)
     :move(from, to) => inserted(list.without(from), to, list[from])
+  }
+}
+
+// What has happened to one item of a list, as a script has run.
+pub spec data History<P> {
+  origin: Size?,       // Its position in the old list, or none if it was inserted.
+  carried: P? = none,  // What its last insert or update held.
+  was_moved: Bool = false,
+}
+
+// The history of each item that the steps leave in a list of this size. This says which items were
+// kept, which `applied` can't, since an item that's removed and inserted again looks the same.
+pub spec fn histories<P>(size: Size, steps: [Step<P>]) -> [History<P>] {
+  opaque
+
+  step = steps.last() else return untouched<P>(size)
+  advanced(histories(size, steps[..steps.size - 1]), step)
+}
+
+pub spec fn untouched<P>(size: Size) -> [History<P>] {
+  claim result.size == size
+  claim every at in 0..size { identical(result[at], History<P> { origin: at }) }
+
+  if size == 0 { [] } else { untouched<P>(size - 1) + [History<P> { origin: size - 1 }] }
+}
+
+pub spec fn advanced<P>(list: [History<P>], step: Step<P>) -> [History<P>] {
+  if not fits(list.size, step) { return list }
+  match step {
+    :remove(at) => list.without(at)
+    :insert(at, item) => inserted(list, at, History { origin: none, carried: item })
+    :update(at, item) => list.with_item_at(at, History { ..list[at], carried: item })
+    :move(from, to) => inserted(list.without(from), to, History { ..list[from], was_moved: true })
+  }
+}
+
+pub spec data Counts { removes: Int = 0, inserts: Int = 0, updates: Int = 0, moves: Int = 0 }
+
+pub spec fn counts<P>(steps: [Step<P>]) -> Counts {
+  Counts {
+    removes: steps.count(step => step is :remove(_)),
+    inserts: steps.count(step => step is :insert(_, _)),
+    updates: steps.count(step => step is :update(_, _)),
+    moves: steps.count(step => step is :move(_, _)),
   }
 }

@@ -1,6 +1,7 @@
 // Chooses the steps for two lists whose items have been matched.
 import ../reconcile { Step }
 import ./increasing
+import ./model { History, all_fit, counts, histories }
 import ./writer { Writer }
 
 // `sources` has the old position of each new item, or none if it has to be inserted. `has_changed`
@@ -12,6 +13,16 @@ pub fn write<P>(
   carry: fn(Size) -> P,
 ) -> List<Step<P>> {
   from carry
+  proved require are_distinct_positions(old_size, sources)
+  claim all_fit(old_size, result) and histories(old_size, result).size == sources.size
+  claim every target, item in histories(old_size, result) {
+    item.origin == sources[target]
+      and if item.origin is some(position) and not has_changed(position, target) {
+        item.carried is none
+      } else {
+        identical(item.carried, some(carry(target)))
+      }
+  }
 
   is_kept = mark_kept(old_size, sources)
   stays = increasing.mark_longest(sources)
@@ -19,10 +30,33 @@ pub fn write<P>(
 
   // Removing from the back leaves fewer items to shift when the steps run.
   for position in reverse 0..old_size {
+    invariant writer.waiting.size == old_size and writer.placed().size == 0 and writer.passed == 0
+    invariant every at, waits in writer.waiting { waits == (at < position or is_kept[at]) }
+
     if not is_kept[position] { writer.remove(position) }
   }
 
   for target, source in sources {
+    invariant writer.waiting.size == old_size and writer.placed().size == target
+    invariant every at in target..sources.size {
+      if sources[at] is some(position) {
+        writer.waiting[position] and (not stays[at] or position >= writer.passed)
+      }
+    }
+
+    invariant every position, waits in writer.waiting {
+      not waits or any at in target..sources.size { sources[at] == position }
+    }
+
+    invariant every at, item in writer.placed() {
+      item.origin == sources[at]
+        and if item.origin is some(position) and not has_changed(position, at) {
+          item.carried is none
+        } else {
+          identical(item.carried, some(carry(at)))
+        }
+    }
+
     if source is some(position) {
       if stays[target] { writer.leave(position) } else { writer.move(position) }
       if has_changed(position, target) { writer.update_last(carry(target)) }
@@ -36,10 +70,21 @@ pub fn write<P>(
 
 // For each old position, whether its item is in the new list.
 fn mark_kept(old_size: Size, sources: [Size?]) -> List<Bool> {
+  claim result.size == old_size
+  claim every position, is_kept in result { is_kept == sources.any(source => source == position) }
+
   var is_kept = List.filled(old_size, false)
   for source in sources {
     if source is some(position) { is_kept[position] = true }
   }
 
   is_kept
+}
+
+spec fn are_distinct_positions(old_size: Size, sources: [Size?]) -> Bool {
+  every j, source in sources {
+    if source is some(position) {
+      position < old_size and every i in 0..j { sources[i] != source }
+    }
+  }
 }
