@@ -54,6 +54,11 @@ pub spec fn histories<P>(size: Size, steps: [Step<P>]) -> [History<P>] {
   advanced(histories(size, steps[..steps.size - 1]), step)
 }
 
+// The old position of each item that the steps leave, or none for one that they inserted.
+pub spec fn origins<P>(size: Size, steps: [Step<P>]) -> [Size?] {
+  histories(size, steps).map(item => item.origin)
+}
+
 pub spec fn untouched<P>(size: Size) -> [History<P>] {
   claim result.size == size
   claim every at in 0..size { identical(result[at], History<P> { origin: at }) }

@@ -1,7 +1,8 @@
 // Chooses the steps for two lists whose items have been matched.
 import ../reconcile { Step }
+import ./fewest_moves
 import ./increasing
-import ./model { History, all_fit, counts, histories }
+import ./model { Counts, all_fit, counts, histories, origins }
 import ./writer { Writer }
 
 // `sources` has the old position of each new item, or none if it has to be inserted. `has_changed`
@@ -24,6 +25,15 @@ pub fn write<P>(
       }
   }
 
+  claim every other: List<Step<P>> {
+    if origins(old_size, other) == sources { counts(result).moves <= counts(other).moves }
+  }
+
+  // No step is wasted, as one that's undone by a later step would be.
+  claim counts(result).inserts == sources.count(source => source is none)
+  claim counts(result).inserts + counts(result).updates
+    == histories(old_size, result).count(item => item.carried is not none)
+
   is_kept = mark_kept(old_size, sources)
   stays = increasing.mark_longest(sources)
   var writer = Writer<P>.new(old_size)
@@ -32,6 +42,7 @@ pub fn write<P>(
   for position in reverse 0..old_size {
     invariant writer.waiting.size == old_size and writer.placed().size == 0 and writer.passed == 0
     invariant every at, waits in writer.waiting { waits == (at < position or is_kept[at]) }
+    invariant counts(writer.steps) == Counts { removes: counts(writer.steps).removes }
 
     if not is_kept[position] { writer.remove(position) }
   }
@@ -57,12 +68,24 @@ pub fn write<P>(
         }
     }
 
+    invariant counts(writer.steps).moves + stays[..target].count(mark => mark)
+      == sources[..target].count(entry => entry is not none)
+    invariant counts(writer.steps).inserts == sources[..target].count(entry => entry is none)
+    invariant counts(writer.steps).inserts + counts(writer.steps).updates
+      == writer.placed().count(item => item.carried is not none)
+
     if source is some(position) {
       if stays[target] { writer.leave(position) } else { writer.move(position) }
       if has_changed(position, target) { writer.update_last(carry(target)) }
     } else {
       writer.insert(carry(target))
     }
+  }
+
+  prove every other: List<Step<P>> {
+    if origins(old_size, other) == sources { counts(writer.steps).moves <= counts(other).moves }
+  } by {
+    fewest_moves.needs_moves(old_size, other, sources, stays)
   }
 
   writer.finish()
