@@ -2,8 +2,9 @@
 
 pub module
 
-import ./src/matching
-import ./src/model { all_fit, applied, size_after }
+import ./src/contents
+import ./src/matching { are_sources, are_usable }
+import ./src/model { all_fit, applied, counts, origins, size_after }
 import ./src/script
 
 // One edit to a list. Each index refers to the list as it stands when the step runs.
@@ -38,7 +39,43 @@ pub fn plan<T: Copy, K: Ordered>(
   key: fn(T) -> K,
   has_changed: fn(T, T) -> Bool,
 ) -> List<Step<T>> fails BadKey {
-  plan_with(old_items, new_items, key, has_changed, at => new_items[at])
+  spec old_keys = old_items.map(key)
+  spec new_keys = new_items.map(key)
+
+  // Lists are refused exactly when a key repeats, or isn't equal to itself.
+  claim succeeds == (are_usable(old_keys) and are_usable(new_keys))
+
+  // Every index is valid when its step runs.
+  claim if succeeds { all_fit(old_items.size, result) }
+
+  // The steps give the new list, except that an item which hasn't changed is still the old one.
+  claim if succeeds {
+    spec list = applied(old_items, result)
+
+    list.size == new_items.size and every at, item in new_items {
+      if old_keys.find(new_keys[at]) is some(origin) and not has_changed(old_items[origin], item) {
+        identical(list[at], old_items[origin])
+      } else {
+        identical(list[at], item)
+      }
+    }
+  }
+
+  // Shared items are kept, and no script that keeps them has fewer moves.
+  claim if succeeds {
+    keeps_shared(old_keys, new_keys, result) and every other: List<Step<T>> {
+      if keeps_shared(old_keys, new_keys, other) { counts(result).moves <= counts(other).moves }
+    }
+  }
+
+  // Identical lists need no steps.
+  claim if succeeds and identical(old_items, new_items) {
+    result.size == 0 or any item in old_items { has_changed(item, item) }
+  }
+
+  steps = plan_with(old_items, new_items, key, has_changed, at => new_items[at])
+  proof contents.follow_histories(old_items, steps)
+  steps
 }
 
 // Plans as `plan` does, but an insert or an update holds `carry(at)` in place of a copy of
@@ -98,4 +135,10 @@ fn check_indexes<T>(first_size: Size, steps: [Step<T>]) fails BadIndex {
       else => fail BadIndex { step: position, size }
     }
   }
+}
+
+// Whether the steps end with each shared item in its new place, without having removed it, and with
+// an inserted item in every other place.
+spec fn keeps_shared<K: Equal, P>(old_keys: [K], new_keys: [K], steps: [Step<P>]) -> Bool {
+  are_sources(old_keys, new_keys, origins(old_keys.size, steps))
 }

@@ -34,6 +34,17 @@ pub fn write<P>(
   claim counts(result).inserts + counts(result).updates
     == histories(old_size, result).count(item => item.carried is not none)
 
+  claim if old_size == sources.size
+      and (every at in 0..old_size { sources[at] == at and not has_changed(at, at) }) {
+    result.size == 0
+  } by {
+    prove origins(old_size, List<Step<P>>()) == sources
+    prove counts(result).moves == 0
+    prove counts(result).inserts == 0
+    prove counts(result).updates == 0
+    prove counts(result).removes == 0
+  }
+
   is_kept = mark_kept(old_size, sources)
   stays = increasing.mark_longest(sources)
   var writer = Writer<P>.new(old_size)

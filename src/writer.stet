@@ -123,6 +123,7 @@ pub fn Writer.finish(take self) -> List<Step<P>> {
   proved require every waits in @waiting { not waits }
   claim identical(result, old @steps) and all_fit(old @waiting.size, result)
   claim identical(histories(old @waiting.size, result), (old self).placed())
+  claim size_after(old @waiting.size, result) == (old self).placed().size
 
   proof fills_range(@places)
   take @steps

@@ -1,0 +1,34 @@
+// This file is only here for its proofs, and the package's users can't import it.
+//
+// A generic function is proved for the types and closures that it's given. These calls give it
+// numbers and texts as keys, and a table that can stand for any test of whether an item changed.
+import ./reconcile { Step, apply, plan }
+
+pub data Item<K> { key: K, contents: Int }
+
+pub fn plan_by_number(
+  old_items: [Item<Int>],
+  new_items: [Item<Int>],
+  changes: Set<(Int, Int)>,
+) -> List<Step<Item<Int>>> {
+  plan(old_items, new_items, item => item.key, (a, b) => changes.has((a.contents, b.contents)))
+}
+
+pub fn plan_by_text(
+  old_items: [Item<Text>],
+  new_items: [Item<Text>],
+  changes: Set<(Int, Int)>,
+) -> List<Step<Item<Text>>> {
+  plan(old_items, new_items, item => item.key, (a, b) => changes.has((a.contents, b.contents)))
+}
+
+// The whole trip, through the real functions and with none of the model's terms. If the test sees
+// every change, the list becomes exactly the new one, unless either list repeats a key.
+pub fn plan_and_apply(edit list: List<Item<Int>>, wanted: [Item<Int>]) {
+  claim succeeds
+    == ((old list).all_distinct(item => item.key) and wanted.all_distinct(item => item.key))
+  claim list == if succeeds { wanted } else { old list }
+
+  steps = plan(list, wanted, item => item.key, (a, b) => a.contents != b.contents)
+  apply(edit list, steps)
+}
