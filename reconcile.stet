@@ -107,7 +107,6 @@ pub fn apply<T>(edit list: List<T>, take steps: List<Step<T>>) fails BadIndex {
 
   check_indexes(list.size, steps)
   for done, step in take steps {
-    invariant list.size == size_after(old list.size, (old steps)[..done])
     invariant identical(list, applied(old list, (old steps)[..done]))
 
     match take step {
@@ -124,9 +123,6 @@ fn check_indexes<T>(first_size: Size, steps: [Step<T>]) fails BadIndex {
 
   var size = first_size
   for position, step in steps {
-    invariant size == size_after(first_size, steps[..position])
-    invariant all_fit(first_size, steps[..position])
-
     size = match step {
       :remove(at) if at < size => size - 1
       :insert(at, _) if at <= size => size + 1

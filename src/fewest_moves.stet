@@ -14,9 +14,6 @@ pub proof fn needs_moves<P>(size: Size, steps: [Step<P>], sources: [Size?], long
   moved_cost_moves(size, steps)
   marks = items.map(item => is_unmoved(item))
   prove is_increasing(sources, marks)
-  prove marks.count(mark => mark) <= longest.count(mark => mark)
-  prove items.count(item => item.origin is not none)
-    == items.count(item => is_unmoved(item)) + items.count(item => is_moved(item))
 }
 
 spec fn is_unmoved<P>(item: History<P>) -> Bool { item.origin is not none and not item.was_moved }

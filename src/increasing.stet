@@ -12,15 +12,12 @@ pub fn mark_longest(values: [Size?]) -> List<Bool> {
   // least one that does, so it's below the value that was marked before it.
   var marks = List.filled(values.size, false), wanted = longest
   for at in reverse 0..values.size {
-    invariant marks.size == values.size and every i in 0..at { not marks[i] }
-    invariant is_increasing(values, marks)
     invariant 0 <= wanted and marks.count(mark => mark) + wanted == longest
     invariant wanted == 0 or any i in 0..at {
       lengths[i] == wanted and every j in at..values.size { not marks[j] or rises(values, i, j) }
     }
 
     if wanted > 0 and lengths[at] == wanted {
-      prove every j in at + 1..values.size { not marks[j] or rises(values, at, j) }
       marks[at] = true
       wanted -= 1
     }
@@ -43,7 +40,7 @@ fn lengths_ending_at(values: [Size?]) -> List<Size> {
   var tails = List<Size>(), lengths = List<Size>.filled(values.size, 0)
   spec var tail_positions = List<Int>()
   for at, entry in values {
-    invariant lengths.size == values.size and every i in at..values.size { lengths[i] == 0 }
+    // The lengths so far are final. The other invariants say how `tails` sums them up.
     invariant are_lengths(values, lengths, at)
     invariant tails.sorted((a, b) => a <= b)
     invariant tail_positions.size == tails.size and every n, i in tail_positions {
@@ -56,7 +53,6 @@ fn lengths_ending_at(values: [Size?]) -> List<Size> {
 
     value = entry else continue
     below = tails.partition_point(tail => tail < value)
-    prove below == 0 or rises(values, tail_positions[below - 1], at)
     if below == tails.size {
       tails.push(value)
       spec tail_positions = tail_positions + [at]

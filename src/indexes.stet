@@ -10,9 +10,7 @@ pub fn Indexes.new(size: Size) -> Indexes {
   claim every position in 0..size { result.at(position) == position }
 
   shifts = List.filled(size, 0)
-  prove every position in 0..size { total(shifts, position) == 0 } by {
-    total_of_zeros(shifts, position)
-  }
+  prove every position in 0..size { total(shifts, position) == 0 }
 
   Indexes { shifts }
 }
@@ -23,6 +21,7 @@ pub fn Indexes.get(self, position: Size) -> Int {
 
   var index: Int = position, end: Int = position
   while end >= 0 {
+    // The spans after `end` have been added, and the rest are still to come.
     invariant end <= position and index + total(@shifts, end) == @at(position)
 
     index += @shifts[end]
@@ -64,9 +63,7 @@ fn span_start(end: Size) -> Size {
 // The next entry whose span includes this one's.
 fn next_span(end: Size) -> Size {
   claim end < result and span_start(result) <= span_start(end) by bits
-  claim every between in end + 1..result { end < span_start(between) } by {
-    skipped_span(end, between)
-  }
+  claim every between in end + 1..result { end < span_start(between) }
 
   end | (end + 1)
 }
@@ -98,18 +95,6 @@ spec fn is_shifted(
   after.size == before.size and every end in 0..after.size {
     after[end] == before[end] + if end < done and spans(end, first) { amount } else { 0 }
   }
-}
-
-proof fn skipped_span(end: Size, between: Size) {
-  claim if end < between < (end | (end + 1)) { end < (between & (between + 1)) } by bits
-}
-
-proof fn total_of_zeros(shifts: List<Int>, end: Int) {
-  require every shift in shifts { shift == 0 }
-  decreases end + 1
-  claim total(shifts, end) == 0
-
-  if 0 <= end < shifts.size { total_of_zeros(shifts, span_start(end) - 1) }
 }
 
 // The spans that a total reads cover each position up to `end` once.

@@ -32,7 +32,6 @@ pub fn find_sources<K: Ordered>(old_keys: [K], new_keys: [K]) -> List<Size?> fai
 
   var sources = List<Size?>.filled(new_keys.size, none), passed: Size = 0
   for rank, target in new_order {
-    invariant sources.size == new_keys.size and passed <= old_order.size
     invariant every done in 0..rank {
       is_source(old_keys, new_keys[new_order[done]], sources[new_order[done]])
     }

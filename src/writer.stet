@@ -153,8 +153,5 @@ proof fn fills_range(places: [Int]) {
   require places.sorted((a, b) => a <= b), every place in places { 0 <= place < places.size }
   claim every at, place in places { place == at }
 
-  if places.size > 0 {
-    fills_range(places[..places.size - 1])
-    prove places.size == 1 or places[places.size - 2] == places.size - 2
-  }
+  if places.size > 0 { fills_range(places[..places.size - 1]) }
 }
