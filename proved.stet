@@ -28,6 +28,7 @@ pub fn plan_and_apply(edit list: List<Item<Int>>, wanted: [Item<Int>]) {
   claim succeeds
     == ((old list).all_distinct(item => item.key) and wanted.all_distinct(item => item.key))
   claim list == if succeeds { wanted } else { old list }
+  claim terminates
 
   steps = plan(list, wanted, item => item.key, (a, b) => a.contents != b.contents)
   apply(edit list, steps)

@@ -104,9 +104,11 @@ pub fn plan_with<T, K: Ordered, P>(
 pub fn apply<T>(edit list: List<T>, take steps: List<Step<T>>) fails BadIndex {
   claim succeeds == all_fit(old list.size, old steps)
   claim identical(list, if succeeds { applied(old list, old steps) } else { old list })
+  claim never panics
 
-  check_indexes(list.size, steps)
+  check_indexes(list, steps)
   for done, step in take steps {
+    invariant list.size == size_after(old list.size, (old steps)[..done])
     invariant identical(list, applied(old list, (old steps)[..done]))
 
     match take step {
@@ -118,11 +120,14 @@ pub fn apply<T>(edit list: List<T>, take steps: List<Step<T>>) fails BadIndex {
   }
 }
 
-fn check_indexes<T>(first_size: Size, steps: [Step<T>]) fails BadIndex {
-  claim succeeds == all_fit(first_size, steps)
+fn check_indexes<T>(list: [T], steps: [Step<T>]) fails BadIndex {
+  claim succeeds == all_fit(list.size, steps)
+  claim never panics
 
-  var size = first_size
+  var size: Size = list.size
   for position, step in steps {
+    invariant size <= list.size + position
+
     size = match step {
       :remove(at) if at < size => size - 1
       :insert(at, _) if at <= size => size + 1
