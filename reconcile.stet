@@ -126,8 +126,6 @@ fn check_indexes<T>(list: [T], steps: [Step<T>]) fails BadIndex {
 
   var size: Size = list.size
   for position, step in steps {
-    invariant size <= list.size + position
-
     size = match step {
       :remove(at) if at < size => size - 1
       :insert(at, _) if at <= size => size + 1
