@@ -14,6 +14,13 @@ pub proof fn needs_moves<P>(size: Size, steps: [Step<P>], sources: [Size?], long
   moved_cost_moves(size, steps)
   marks = items.map(item => is_unmoved(item))
   prove is_increasing(sources, marks)
+
+  // No more items stay than the longest subsequence has.
+  prove marks.count(mark => mark) <= longest.count(mark => mark)
+
+  // The rest of the kept items have moved.
+  prove items.count(item => item.origin is not none)
+    == items.count(item => is_unmoved(item)) + items.count(item => is_moved(item))
 }
 
 spec fn is_unmoved<P>(item: History<P>) -> Bool { item.origin is not none and not item.was_moved }

@@ -26,6 +26,7 @@ table side_name(side: Side) -> Str {
 pub fn find_sources<K: Ordered>(old_keys: [K], new_keys: [K]) -> List<Size?> fails BadKey {
   claim succeeds == (are_usable(old_keys) and are_usable(new_keys))
   claim if succeeds { are_sources(old_keys, new_keys, result) }
+  claim if succeeds { are_distinct_positions(old_keys.size, result) }
 
   old_order = key_order(old_keys, :old_list)
   new_order = key_order(new_keys, :new_list)
@@ -97,5 +98,13 @@ spec fn is_source<K: Equal>(old_keys: [K], key: K, source: Size?) -> Bool {
     at < old_keys.size and old_keys[at] == key
   } else {
     not old_keys.has(key)
+  }
+}
+
+pub spec fn are_distinct_positions(old_size: Size, sources: [Size?]) -> Bool {
+  every j, source in sources {
+    if source is some(position) {
+      position < old_size and every i in 0..j { sources[i] != source }
+    }
   }
 }

@@ -2,6 +2,7 @@
 import ../reconcile { Step }
 import ./fewest_moves
 import ./increasing
+import ./matching { are_distinct_positions }
 import ./model { Counts, all_fit, counts, histories, origins }
 import ./writer { Writer }
 
@@ -14,7 +15,6 @@ pub fn write<P>(
   carry: fn(Size) -> P,
 ) -> List<Step<P>> {
   from carry
-  proved require are_distinct_positions(old_size, sources)
   claim all_fit(old_size, result) and histories(old_size, result).size == sources.size
   claim every target, item in histories(old_size, result) {
     item.origin == sources[target]
@@ -51,7 +51,8 @@ pub fn write<P>(
 
   // Removing from the back leaves fewer items to shift when the steps run.
   for position in reverse 0..old_size {
-    invariant writer.waiting.size == old_size and writer.placed().size == 0 and writer.passed == 0
+    invariant writer.is_valid() and writer.waiting.size == old_size
+    invariant writer.placed().size == 0 and writer.passed == 0
     invariant every at, waits in writer.waiting { waits == (at < position or is_kept[at]) }
     invariant counts(writer.steps) == Counts { removes: counts(writer.steps).removes }
 
@@ -59,7 +60,8 @@ pub fn write<P>(
   }
 
   for target, source in sources {
-    invariant writer.waiting.size == old_size and writer.placed().size == target
+    invariant writer.is_valid() and writer.waiting.size == old_size
+    invariant writer.placed().size == target
     invariant every at in target..sources.size {
       if sources[at] is some(position) {
         writer.waiting[position] and (not stays[at] or position >= writer.passed)
@@ -104,21 +106,15 @@ pub fn write<P>(
 
 // For each old position, whether its item is in the new list.
 fn mark_kept(old_size: Size, sources: [Size?]) -> List<Bool> {
-  claim result.size == old_size
+  claim result.size == old_size and are_distinct_positions(old_size, sources)
   claim every position, is_kept in result { is_kept == sources.any(source => source == position) }
 
   var is_kept = List.filled(old_size, false)
   for source in sources {
-    if source is some(position) { is_kept[position] = true }
+    position = source else continue
+    if is_kept[position] { panic("two new items were matched with one old item") }
+    is_kept[position] = true
   }
 
   is_kept
-}
-
-spec fn are_distinct_positions(old_size: Size, sources: [Size?]) -> Bool {
-  every j, source in sources {
-    if source is some(position) {
-      position < old_size and every i in 0..j { sources[i] != source }
-    }
-  }
 }
