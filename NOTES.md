@@ -13,3 +13,8 @@
 5. Lists with a duplicate key are refused, and no others are, unless a key can't be ordered.
 6. Steps that don't fit my list are refused, and leave it as it was.
 7. Planning takes about n log n time, however the lists are arranged.
+
+## Other rules that a user would notice
+- If both lists have bad keys, the old list's is reported. Within a list, a NaN is reported before a duplicate, and of several duplicates, the least key's first two positions.
+- Keys are the same if `==` says so, so 0.0 and -0.0 are duplicates.
+- Where several sets of items could stay put, which one does is unspecified, but the same lists always give the same steps.
