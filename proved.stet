@@ -1,7 +1,8 @@
 // This file is only here for its proofs, and the package's users can't import it.
 //
 // A generic function is proved for the types and closures that it's given. These calls give it
-// numbers and texts as keys, and a table that can stand for any test of whether an item changed.
+// integers, texts and floats as keys, and a table that can stand for any test of whether an item
+// changed.
 import ./reconcile { Step, apply, plan }
 
 pub data Item<K> { key: K, contents: Int }
@@ -19,6 +20,14 @@ pub fn plan_by_text(
   new_items: [Item<Text>],
   changes: Set<(Int, Int)>,
 ) -> List<Step<Item<Text>>> {
+  plan(old_items, new_items, item => item.key, (a, b) => changes.has((a.contents, b.contents)))
+}
+
+pub fn plan_by_float(
+  old_items: [Item<F64>],
+  new_items: [Item<F64>],
+  changes: Set<(Int, Int)>,
+) -> List<Step<Item<F64>>> {
   plan(old_items, new_items, item => item.key, (a, b) => changes.has((a.contents, b.contents)))
 }
 

@@ -3,7 +3,7 @@
 pub module
 
 import ./src/contents
-import ./src/matching { are_sources, are_usable }
+import ./src/matching { are_sources, are_usable, is_reported }
 import ./src/model { all_fit, applied, counts, origins, size_after }
 import ./src/script
 
@@ -44,6 +44,9 @@ pub fn plan<T: Copy, K: Ordered>(
 
   // Lists are refused exactly when a key repeats, or isn't equal to itself.
   claim succeeds == (are_usable(old_keys) and are_usable(new_keys))
+
+  // A refusal names the old list before the new, a NaN before a duplicate, and the least duplicate.
+  claim if fails bad_key { is_reported(old_keys, new_keys, bad_key) }
 
   // Every index is valid when its step runs.
   claim if succeeds { all_fit(old_items.size, result) }

@@ -25,6 +25,7 @@ table side_name(side: Side) -> Str {
 // For each new key, returns its position among the old keys, or none if it isn't there.
 pub fn find_sources<K: Ordered>(old_keys: [K], new_keys: [K]) -> List<Size?> fails BadKey {
   claim succeeds == (are_usable(old_keys) and are_usable(new_keys))
+  claim if fails bad_key { is_reported(old_keys, new_keys, bad_key) }
   claim if succeeds { are_sources(old_keys, new_keys, result) }
   claim if succeeds { are_distinct_positions(old_keys.size, result) }
 
@@ -58,6 +59,7 @@ pub fn find_sources<K: Ordered>(old_keys: [K], new_keys: [K]) -> List<Size?> fai
 // Returns the keys' positions, from the least key's to the greatest's.
 fn key_order<K: Ordered>(keys: [K], side: Side) -> List<Size> fails BadKey {
   claim succeeds == are_usable(keys)
+  claim if fails bad_key { is_first_bad_key(keys, side, bad_key) }
   claim if succeeds {
     result.size == keys.size and every at in result { at < keys.size }
   }
@@ -84,6 +86,35 @@ fn key_order<K: Ordered>(keys: [K], side: Side) -> List<Size> fails BadKey {
 pub spec fn are_usable<K: Equal>(keys: [K]) -> Bool {
   every j in 0..keys.size {
     keys[j] == keys[j] and every i in 0..j { keys[i] != keys[j] }
+  }
+}
+
+// Whether this is the bad key that a refusal has to report. The old list's comes first.
+pub spec fn is_reported<K: Ordered>(old_keys: [K], new_keys: [K], bad_key: BadKey) -> Bool {
+  if are_usable(old_keys) {
+    is_first_bad_key(new_keys, :new_list, bad_key)
+  } else {
+    is_first_bad_key(old_keys, :old_list, bad_key)
+  }
+}
+
+// The first NaN comes before any duplicate.
+spec fn is_first_bad_key<K: Ordered>(keys: [K], side: Side, bad_key: BadKey) -> Bool {
+  match bad_key {
+    :unordered(its_side, at) => its_side == side and keys.find_where(key => key != key) == at
+    :duplicate(its_side, first, second) =>
+      its_side == side and keys.all(key => key == key) and is_least_duplicate(keys, first, second)
+  }
+}
+
+// Whether these are the first two positions of the least key that repeats.
+spec fn is_least_duplicate<K: Ordered>(keys: [K], first: Size, second: Size) -> Bool {
+  first < second < keys.size and keys[first] == keys[second] and every j in 0..keys.size {
+    every i in 0..j {
+      if keys[i] == keys[j] {
+        keys[first] < keys[i] or (keys[first] == keys[i] and first <= i and second <= j)
+      }
+    }
   }
 }
 
