@@ -3,7 +3,7 @@
 // A generic function is proved for the types and closures that it's given. These calls give it
 // integers, texts and floats as keys, and a table that can stand for any test of whether an item
 // changed.
-import ./reconcile { Step, apply, plan }
+import ./reconcile { Step, apply, plan, plan_with }
 
 pub data Item<K> { key: K, contents: Int }
 
@@ -29,6 +29,23 @@ pub fn plan_by_float(
   changes: Set<(Int, Int)>,
 ) -> List<Step<Item<F64>>> {
   plan(old_items, new_items, item => item.key, (a, b) => changes.has((a.contents, b.contents)))
+}
+
+// These items can't be copied. The steps carry positions, from which a caller can make anything.
+pub unique type Handle { pub key: Int, pub contents: Int }
+
+pub fn plan_by_position(
+  old_items: [Handle],
+  new_items: [Handle],
+  changes: Set<(Int, Int)>,
+) -> List<Step<Size>> {
+  plan_with(
+    old_items,
+    new_items,
+    item => item.key,
+    (a, b) => changes.has((a.contents, b.contents)),
+    at => at,
+  )
 }
 
 // The whole trip, through the real functions and with none of the model's terms. If the test sees

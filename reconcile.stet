@@ -4,7 +4,7 @@ pub module
 
 import ./src/contents
 import ./src/matching { are_sources, are_usable, is_reported }
-import ./src/model { all_fit, applied, counts, origins, size_after }
+import ./src/model { all_fit, applied, counts, histories, origins, size_after }
 import ./src/script
 
 // One edit to a list. Each index refers to the list as it stands when the step runs.
@@ -65,10 +65,16 @@ pub fn plan<T: Copy, K: Ordered>(
   }
 
   // Shared items are kept, and no script that keeps them has fewer moves.
+  claim if succeeds { keeps_shared(old_keys, new_keys, result) }
+  claim if succeeds { has_fewest_moves(old_keys, new_keys, result) }
+
+  // An item is given new contents only if it's new or has changed, and no step is wasted.
   claim if succeeds {
-    keeps_shared(old_keys, new_keys, result) and every other: List<Step<T>> {
-      if keeps_shared(old_keys, new_keys, other) { counts(result).moves <= counts(other).moves }
-    }
+    carries_changes(old_items, new_items, has_changed, at => new_items[at], result)
+  }
+
+  claim if succeeds {
+    wastes_no_step(old_items, new_items, key, has_changed, result)
   }
 
   // Identical lists need no steps.
@@ -91,9 +97,36 @@ pub fn plan_with<T, K: Ordered, P>(
   has_changed: fn(T, T) -> Bool,
   carry: fn(Size) -> P,
 ) -> List<Step<P>> fails BadKey {
+  spec old_keys = old_items.map(key)
+  spec new_keys = new_items.map(key)
+
   from carry
 
+  // These are the claims on `plan`, with `carry(at)` in place of each new item.
+  claim succeeds == (are_usable(old_keys) and are_usable(new_keys))
+  claim if fails bad_key { is_reported(old_keys, new_keys, bad_key) }
+  claim if succeeds { all_fit(old_items.size, result) }
+  claim if succeeds { keeps_shared(old_keys, new_keys, result) }
+  claim if succeeds { has_fewest_moves(old_keys, new_keys, result) }
+  claim if succeeds {
+    carries_changes(old_items, new_items, has_changed, carry, result)
+  }
+
+  claim if succeeds {
+    wastes_no_step(old_items, new_items, key, has_changed, result)
+  }
+
+  claim if succeeds and identical(old_items, new_items) {
+    result.size == 0 or any item in old_items { has_changed(item, item) }
+  }
+
   sources = matching.find_sources(old_items.map(key), new_items.map(key))
+  proof matching.count_unmatched(old_keys, new_keys, sources)
+  prove every at, item in new_items {
+    (sources[at] is some(from) and has_changed(old_items[from], item))
+      == old_items.any(old_item => key(old_item) == key(item) and has_changed(old_item, item))
+  }
+
   script.write(
     old_items.size,
     sources,
@@ -143,4 +176,51 @@ fn check_indexes<T>(list: [T], steps: [Step<T>]) fails BadIndex {
 // an inserted item in every other place.
 spec fn keeps_shared<K: Equal, P>(old_keys: [K], new_keys: [K], steps: [Step<P>]) -> Bool {
   are_sources(old_keys, new_keys, origins(old_keys.size, steps))
+}
+
+spec fn has_fewest_moves<K: Equal, P>(old_keys: [K], new_keys: [K], steps: [Step<P>]) -> Bool {
+  every other: List<Step<P>> {
+    if keeps_shared(old_keys, new_keys, other) { counts(steps).moves <= counts(other).moves }
+  }
+}
+
+// Whether each kept item that hasn't changed is never updated, and every other item ends up with
+// what's carried for its place.
+spec fn carries_changes<T, P>(
+  old_items: [T],
+  new_items: [T],
+  has_changed: fn(T, T) -> Bool,
+  carry: fn(Size) -> P,
+  steps: [Step<P>],
+) -> Bool {
+  spec items = histories(old_items.size, steps)
+
+  items.size == new_items.size and every at, item in items {
+    if item.origin is some(origin)
+        and origin < old_items.size
+        and not has_changed(old_items[origin], new_items[at]) {
+      item.carried is none
+    } else {
+      identical(item.carried, some(carry(at)))
+    }
+  }
+}
+
+// Whether there's just one removal for each item that goes, one insert for each that comes, and one
+// update for each that has changed. That leaves none over to be repeated, or undone later.
+spec fn wastes_no_step<T, K: Equal, P>(
+  old_items: [T],
+  new_items: [T],
+  key: fn(T) -> K,
+  has_changed: fn(T, T) -> Bool,
+  steps: [Step<P>],
+) -> Bool {
+  spec old_keys = old_items.map(key)
+  spec new_keys = new_items.map(key)
+
+  counts(steps).removes == old_keys.count(old_key => not new_keys.has(old_key))
+    and counts(steps).inserts == new_keys.count(new_key => not old_keys.has(new_key))
+    and counts(steps).updates == new_items.count(item => {
+      old_items.any(old_item => key(old_item) == key(item) and has_changed(old_item, item))
+    })
 }

@@ -139,3 +139,14 @@ pub spec fn are_distinct_positions(old_size: Size, sources: [Size?]) -> Bool {
     }
   }
 }
+
+// The items that `sources` leaves without a partner are those whose keys are in only one list.
+pub proof fn count_unmatched<K: Equal>(old_keys: [K], new_keys: [K], sources: [Size?]) {
+  require are_usable(old_keys), are_sources(old_keys, new_keys, sources)
+  claim sources.count(source => source is none) == new_keys.count(key => not old_keys.has(key))
+  claim range_list(0, old_keys.size).count(at => not sources.any(source => source == at))
+    == old_keys.count(key => not new_keys.has(key))
+
+  prove every at, key in new_keys { (sources[at] is none) == not old_keys.has(key) }
+  prove every at, key in old_keys { sources.any(source => source == at) == new_keys.has(key) }
+}

@@ -31,8 +31,10 @@ pub fn write<P>(
 
   // No step is wasted, as one that's undone by a later step would be.
   claim counts(result).inserts == sources.count(source => source is none)
-  claim counts(result).inserts + counts(result).updates
-    == histories(old_size, result).count(item => item.carried is not none)
+  claim counts(result).removes
+    == range_list(0, old_size).count(position => not sources.any(source => source == position))
+  claim counts(result).updates
+    == range_list(0, sources.size).count(at => sources[at] is some(from) and has_changed(from, at))
 
   claim if old_size == sources.size
       and (every at in 0..old_size { sources[at] == at and not has_changed(at, at) }) {
@@ -54,7 +56,8 @@ pub fn write<P>(
     invariant writer.is_valid() and writer.waiting.size == old_size
     invariant writer.placed().size == 0 and writer.passed == 0
     invariant every at, waits in writer.waiting { waits == (at < position or is_kept[at]) }
-    invariant counts(writer.steps) == Counts { removes: counts(writer.steps).removes }
+    invariant counts(writer.steps)
+      == Counts { removes: is_kept[position..].count(kept => not kept) }
 
     if not is_kept[position] { writer.remove(position) }
   }
@@ -84,8 +87,9 @@ pub fn write<P>(
     invariant counts(writer.steps).moves + stays[..target].count(mark => mark)
       == sources[..target].count(entry => entry is not none)
     invariant counts(writer.steps).inserts == sources[..target].count(entry => entry is none)
-    invariant counts(writer.steps).inserts + counts(writer.steps).updates
-      == writer.placed().count(item => item.carried is not none)
+    invariant counts(writer.steps).removes == is_kept.count(kept => not kept)
+    invariant counts(writer.steps).updates
+      == range_list(0, target).count(at => sources[at] is some(from) and has_changed(from, at))
 
     if source is some(position) {
       if stays[target] { writer.leave(position) } else { writer.move(position) }
