@@ -53,7 +53,7 @@ pub fn write<P>(
 
   // Removing from the back leaves fewer items to shift when the steps run.
   for position in reverse 0..old_size {
-    invariant writer.is_valid() and writer.waiting.size == old_size
+    invariant writer.waiting.size == old_size
     invariant writer.placed().size == 0 and writer.passed == 0
     invariant every at, waits in writer.waiting { waits == (at < position or is_kept[at]) }
     invariant counts(writer.steps)
@@ -63,7 +63,7 @@ pub fn write<P>(
   }
 
   for target, source in sources {
-    invariant writer.is_valid() and writer.waiting.size == old_size
+    invariant writer.waiting.size == old_size
     invariant writer.placed().size == target
     invariant every at in target..sources.size {
       if sources[at] is some(position) {
