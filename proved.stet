@@ -12,6 +12,9 @@ pub fn plan_by_number(
   new_items: [Item<Int>],
   changes: Set<(Int, Int)>,
 ) -> List<Step<Item<Int>>> {
+  claim never panics
+  claim terminates
+
   plan(old_items, new_items, item => item.key, (a, b) => changes.has((a.contents, b.contents)))
 }
 
@@ -20,6 +23,9 @@ pub fn plan_by_text(
   new_items: [Item<Text>],
   changes: Set<(Int, Int)>,
 ) -> List<Step<Item<Text>>> {
+  claim never panics
+  claim terminates
+
   plan(old_items, new_items, item => item.key, (a, b) => changes.has((a.contents, b.contents)))
 }
 
@@ -28,6 +34,9 @@ pub fn plan_by_float(
   new_items: [Item<F64>],
   changes: Set<(Int, Int)>,
 ) -> List<Step<Item<F64>>> {
+  claim never panics
+  claim terminates
+
   plan(old_items, new_items, item => item.key, (a, b) => changes.has((a.contents, b.contents)))
 }
 
@@ -39,6 +48,9 @@ pub fn plan_by_position(
   new_items: [Handle],
   changes: Set<(Int, Int)>,
 ) -> List<Step<Size>> {
+  claim never panics
+  claim terminates
+
   plan_with(
     old_items,
     new_items,
@@ -55,6 +67,7 @@ pub fn plan_and_apply(edit list: List<Item<Int>>, wanted: [Item<Int>]) {
     == ((old list).all_distinct(item => item.key) and wanted.all_distinct(item => item.key))
   claim list == if succeeds { wanted } else { old list }
   claim terminates
+  claim never panics
 
   steps = plan(list, wanted, item => item.key, (a, b) => a.contents != b.contents)
   apply(edit list, steps)

@@ -4,6 +4,7 @@
 pub fn mark_longest(values: [Size?]) -> List<Bool> {
   claim is_increasing(values, result)
   claim is_longest(values, result)
+  claim never panics
 
   lengths = lengths_ending_at(values)
   longest = lengths.max() else 0

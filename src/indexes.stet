@@ -8,6 +8,7 @@ pub type Indexes { shifts: List<Int> }
 pub fn Indexes.new(size: Size) -> Indexes {
   claim result.count() == size
   claim every position in 0..size { result.at(position) == position }
+  claim result.drifts_at_most(0)
 
   shifts = List.filled(size, 0)
   prove every position in 0..size { total(shifts, position) == 0 }
@@ -24,6 +25,7 @@ pub fn Indexes.get(self, position: Size) -> Int {
     // The spans after `end` have been added, and the rest are still to come.
     invariant end <= position and index + total(@shifts, end) == @at(position)
 
+    prove total(@shifts, end) == @shifts[end] + total(@shifts, span_start(end) - 1)
     index += @shifts[end]
     end = span_start(Size(end)) - 1
   }
@@ -36,6 +38,10 @@ pub fn Indexes.shift_from(edit self, first: Size, amount: Int) {
   claim @count() == (old self).count()
   claim every position in 0..@count() {
     @at(position) == (old self).at(position) + if position >= first { amount } else { 0 }
+  }
+
+  claim every limit: Int {
+    if (old self).drifts_at_most(limit) { @drifts_at_most(limit + amount.abs()) }
   }
 
   var end = first
@@ -62,6 +68,8 @@ fn span_start(end: Size) -> Size {
 
 // The next entry whose span includes this one's.
 fn next_span(end: Size) -> Size {
+  require end < Size.max_items()
+  claim never panics
   claim end < result and span_start(result) <= span_start(end) by bits
   claim every between in end + 1..result { end < span_start(between) }
 
@@ -72,6 +80,13 @@ pub spec fn Indexes.count(self) -> Int { @shifts.size }
 
 // The index of the item that began at this position.
 pub spec fn Indexes.at(self, position: Int) -> Int { position + total(@shifts, position) }
+
+// Whether no entry, and no sum that `get` works out, is further than `limit` from 0. That's why
+// they can't overflow.
+pub spec fn Indexes.drifts_at_most(self, limit: Int) -> Bool {
+  (every shift in @shifts { -limit <= shift <= limit })
+    and every end in -1..@shifts.size { -limit <= total(@shifts, end) <= limit }
+}
 
 // The sum of the shifts that began at or before `end`.
 spec fn total(shifts: List<Int>, end: Int) -> Int {

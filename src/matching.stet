@@ -28,6 +28,7 @@ pub fn find_sources<K: Ordered>(old_keys: [K], new_keys: [K]) -> List<Size?> fai
   claim if fails bad_key { is_reported(old_keys, new_keys, bad_key) }
   claim if succeeds { are_sources(old_keys, new_keys, result) }
   claim if succeeds { are_distinct_positions(old_keys.size, result) }
+  claim never panics
 
   old_order = key_order(old_keys, :old_list)
   new_order = key_order(new_keys, :new_list)

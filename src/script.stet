@@ -114,7 +114,11 @@ fn mark_kept(old_size: Size, sources: [Size?]) -> List<Bool> {
   claim every position, is_kept in result { is_kept == sources.any(source => source == position) }
 
   var is_kept = List.filled(old_size, false)
-  for source in sources {
+  for done, source in sources {
+    invariant every position, was_seen in is_kept {
+      was_seen == any at in 0..done { sources[at] == position }
+    }
+
     position = source else continue
     if is_kept[position] { panic("two new items were matched with one old item") }
     is_kept[position] = true

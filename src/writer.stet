@@ -19,6 +19,8 @@ pub type Writer<P> {
   claim @waiting.size == @indexes.count() and all_fit(@indexes.count(), @steps)
   claim @list().size == size_after(@indexes.count(), @steps)
   claim @list().size == @places.size + @waiting.count(waits => waits)
+  // A step shifts the indexes at most twice.
+  claim @indexes.drifts_at_most(2 * @steps.size)
   // The placed items are in order, and end at `next`.
   claim @next <= @list().size and @next == (@places.last() else -1) + 1
   claim (every place in @places { 0 <= place < @next }) and @places.sorted((a, b) => a <= b)
@@ -55,6 +57,7 @@ pub fn Writer.remove(edit self, position: Size) {
   claim @waiting == (old @waiting).with_item_at(position, false) and @passed == old @passed
   claim @placed().size == 0
   claim counts(@steps) == Counts { ..counts(old @steps), removes: counts(old @steps).removes + 1 }
+  claim never panics
 
   write_step(edit @steps, :remove(Size(@indexes.get(position))), proof_only(@indexes.count()))
   @indexes.shift_from(position, -1)
@@ -67,6 +70,7 @@ pub fn Writer.leave(edit self, position: Size) {
   claim @waiting == (old @waiting).with_item_at(position, false) and @passed == position + 1
   claim identical(@placed(), (old self).placed() + [History<P> { origin: position }])
   claim counts(@steps) == counts(old @steps)
+  claim never panics
 
   @next = @indexes.get(position) + 1
   @passed = position + 1
@@ -83,6 +87,7 @@ pub fn Writer.move(edit self, position: Size) {
     (old self).placed() + [History<P> { origin: position, was_moved: true }],
   )
   claim counts(@steps) == Counts { ..counts(old @steps), moves: counts(old @steps).moves + 1 }
+  claim never panics
 
   from = Size(@indexes.get(position))
   to: Size = if from < @next { @next - 1 } else { @next }
@@ -99,6 +104,7 @@ pub fn Writer.insert(edit self, take item: P) {
   claim @waiting == old @waiting and @passed == old @passed
   claim identical(@placed(), (old self).placed() + [History<P> { origin: none, carried: old item }])
   claim counts(@steps) == Counts { ..counts(old @steps), inserts: counts(old @steps).inserts + 1 }
+  claim never panics
 
   write_step(edit @steps, :insert(@next, item), proof_only(@indexes.count()))
   @indexes.shift_from(@passed, 1)
@@ -118,6 +124,7 @@ pub fn Writer.update_last(edit self, take item: P) {
     before.with_item_at(last, History { ..before[last], carried: old item }),
   )
   claim counts(@steps) == Counts { ..counts(old @steps), updates: counts(old @steps).updates + 1 }
+  claim never panics
 
   write_step(edit @steps, :update(@next - 1, item), proof_only(@indexes.count()))
 }
