@@ -94,7 +94,9 @@ spec fn total(shifts: List<Int>, end: Int) -> Int {
 
   decreases end + 1
 
-  if 0 <= end < shifts.size { shifts[end] + total(shifts, span_start(end) - 1) } else { 0 }
+  // A proof's list can be of any size, and an importer has to show that `end` fits in a Size.
+  if not (0 <= end < min(shifts.size, Size.max_items())) { return 0 }
+  shifts[end] + total(shifts, span_start(end) - 1)
 }
 
 spec fn spans(end: Size, position: Int) -> Bool { span_start(end) <= position <= end }
@@ -114,7 +116,8 @@ spec fn is_shifted(
 
 // The spans that a total reads cover each position up to `end` once.
 proof fn total_of_shifted(before: List<Int>, after: List<Int>, first: Size, amount: Int, end: Int) {
-  require is_shifted(before, after, first, amount, after.size), end < after.size
+  require is_shifted(before, after, first, amount, after.size)
+  require end < after.size <= Size.max_items()
   decreases end + 1
   claim total(after, end) == total(before, end) + if end >= first { amount } else { 0 }
 
