@@ -1,0 +1,110 @@
+// Tests `plan_with` as a toolkit would use it, and what no claim can say: when it calls the user's
+// functions, and the order of its steps.
+import reconcile { Step, apply, plan, plan_with }
+
+type Id = Int where 0 <= it < 12
+data Row { id: Id, is_bold: Bool }
+
+fn distinct(rows: [Row]) -> List<Row> { Map.of(rows, row => (row.id, row)).values() }
+
+fn position_of(id: Id, rows: [Row]) -> Int? { rows.find_where(row => row.id == id) }
+
+fn plan_positions(old_rows: [Row], new_rows: [Row]) -> List<Step<Size>> {
+  plan_with(old_rows, new_rows, row => row.id, (a, b) => a != b, at => at)
+}
+
+test "its steps are plan's, with positions in place of items" (olds: List<Row>, news: List<Row>) {
+  (old_rows, new_rows) = (distinct(olds), distinct(news))
+  steps: List<Step<Row>> = plan_positions(old_rows, new_rows).map(step => match step {
+    :remove(at) => :remove(at)
+    :insert(at, position) => :insert(at, new_rows[position])
+    :update(at, position) => :update(at, new_rows[position])
+    :move(from, to) => :move(from, to)
+  })
+
+  expect steps == plan(old_rows, new_rows, row => row.id, (a, b) => a != b)
+}
+
+unique type Widget { row: Row, is_rebuilt: Bool }
+
+test "a widget is built once for each new or changed row, and no other" (
+  olds: List<Row>,
+  news: List<Row>,
+) {
+  (old_rows, new_rows) = (distinct(olds), distinct(news))
+  var widgets = old_rows.map(row => Widget { row, is_rebuilt: false }), built = List<Row>()
+  steps = plan_with(
+    old_rows,
+    new_rows,
+    row => row.id,
+    (a, b) => a != b,
+    at => {
+      built.push(new_rows[at])
+      Widget { row: new_rows[at], is_rebuilt: true }
+    },
+  )
+
+  apply(edit widgets, steps)
+  expect built == new_rows.filter(row => not old_rows.has(row))
+  expect widgets.map(widget => widget.row) == new_rows
+  expect widgets.all(widget => widget.is_rebuilt == not old_rows.has(widget.row))
+}
+
+test "each item is keyed once, and each shared pair is compared once, old item first" (
+  olds: List<Row>,
+  news: List<Row>,
+) {
+  (old_rows, new_rows) = (distinct(olds), distinct(news))
+  var keyed = List<Row>(), compared = List<(Row, Row)>()
+  _ = plan_with(
+    old_rows,
+    new_rows,
+    row => {
+      keyed.push(row)
+      row.id
+    },
+    (a, b) => {
+      compared.push((a, b))
+      a != b
+    },
+    at => at,
+  )
+
+  expect keyed == old_rows + new_rows
+  expect compared == new_rows.filter_map(row => (old_rows[try position_of(row.id, old_rows)], row))
+}
+
+test "nothing is compared or built for lists that are refused" {
+  (old_ids, new_ids) = each(([1, 2, 2], [1, 2, 3]), ([1, 2, 3], [1, 4, 4]))
+  expect plan_with<Int, Int, Int>(
+    old_ids,
+    new_ids,
+    id => id,
+    (_, _) => panic("it compared two items"),
+    _ => panic("it built an item"),
+  ) fails :duplicate(_, 1, 2)
+}
+
+// Each step has a turn: removals from the back, and then each new row's own steps, update last.
+fn turn_of(step: Step<Row>, rows: [Row], new_rows: [Row]) -> (Int, Int)? {
+  match step {
+    :remove(at) => (-1, -at)
+    :insert(_, row) => (try position_of(row.id, new_rows), 0)
+    :move(from, _) => (try position_of(rows[from].id, new_rows), 0)
+    :update(_, row) => (try position_of(row.id, new_rows), 1)
+  }
+}
+
+test "removals come first, from the back, and the rest follow in the new list's order" (
+  olds: List<Row>,
+  news: List<Row>,
+) {
+  (old_rows, new_rows) = (distinct(olds), distinct(news))
+  var rows = copy old_rows, turns = List<(Int, Int)>()
+  for step in plan(old_rows, new_rows, row => row.id, (a, b) => a != b) {
+    turns.push(try turn_of(step, rows, new_rows))
+    apply(edit rows, [step])
+  }
+
+  expect every at in 1..turns.size { turns[at - 1] < turns[at] }
+}
