@@ -10,7 +10,10 @@ data Counts { removes: Int = 0, inserts: Int = 0, updates: Int = 0, moves: Int =
 
 fn timed_counts(name: Str, old_ids: [Int], new_ids: [Int]) -> Counts {
   start = Clock.monotonic()
-  steps = reconcile.plan(old_ids, new_ids, id => id, (_, _) => false)
+  counts_since(start, name, reconcile.plan(old_ids, new_ids, id => id, (_, _) => false))
+}
+
+fn counts_since<T>(start: MonotonicTime, name: Str, steps: [reconcile.Step<T>]) -> Counts {
   elapsed = Clock.monotonic() - start
   Console.print("{name}: {steps.size} steps in {elapsed}")
   if elapsed > time_limit { panic("planning took too long") }
@@ -24,8 +27,23 @@ fn timed_counts(name: Str, old_ids: [Int], new_ids: [Int]) -> Counts {
 }
 
 fn check(name: Str, old_ids: [Int], new_ids: [Int], expected: Counts) {
-  counts = timed_counts(name, old_ids, new_ids)
+  check_counts(timed_counts(name, old_ids, new_ids), expected)
+}
+
+fn check_counts(counts: Counts, expected: Counts) {
   if counts != expected { panic("expected {expected}, but got {counts}") }
+}
+
+// Every title is in both lists and counts as changed, so each one is both moved and updated.
+fn check_titles(ids: [Int]) {
+  titles = ids.map(id => "Track {id}")
+  reversed = titles.reversed()
+  start = Clock.monotonic()
+  steps = reconcile.plan(titles, reversed, title => title[..], (_, _) => true)
+  check_counts(counts_since(start, "changed titles", steps), Counts {
+    updates: size,
+    moves: size - 1,
+  })
 }
 
 fn shuffled(ids: [Int], seed: Int) -> List<Int> {
@@ -57,5 +75,6 @@ fn main() {
   unmoved = size - timed_counts("shuffled", mixed, shuffled(ids, 2)).moves
   if not (1900 < unmoved < 2100) { panic("{unmoved} items weren't moved") }
 
+  check_titles(mixed)
   check_applying(ids[..50_000])
 }
