@@ -4,7 +4,7 @@ pub module
 
 import ./src/contents
 import ./src/matching { are_sources, are_usable, is_reported }
-import ./src/model { all_fit, applied, counts, histories, origins, size_after }
+import ./src/model { all_fit, applied, counts, fits, histories, origins, size_after }
 import ./src/script
 
 // One edit to a list. Each index refers to the list as it stands when the step runs.
@@ -139,6 +139,7 @@ pub fn plan_with<T, K: Ordered, P>(
 // and a failure leaves the list as it was.
 pub fn apply<T>(edit list: List<T>, take steps: List<Step<T>>) fails BadIndex {
   claim succeeds == all_fit(old list.size, old steps)
+  claim if fails bad_index { is_first_misfit(old list.size, old steps, bad_index) }
   claim identical(list, if succeeds { applied(old list, old steps) } else { old list })
   claim never panics
 
@@ -158,6 +159,7 @@ pub fn apply<T>(edit list: List<T>, take steps: List<Step<T>>) fails BadIndex {
 
 fn check_indexes<T>(list: [T], steps: [Step<T>]) fails BadIndex {
   claim succeeds == all_fit(list.size, steps)
+  claim if fails bad_index { is_first_misfit(list.size, steps, bad_index) }
   claim never panics
 
   var size: Size = list.size
@@ -172,12 +174,21 @@ fn check_indexes<T>(list: [T], steps: [Step<T>]) fails BadIndex {
   }
 }
 
+// Whether this names the first step that doesn't fit, and the size that the list would have had.
+spec fn is_first_misfit<T>(size: Int, steps: [Step<T>], bad_index: BadIndex) -> Bool {
+  bad_index.step < steps.size
+    and all_fit(size, steps[..bad_index.step])
+    and bad_index.size == size_after(size, steps[..bad_index.step])
+    and not fits(bad_index.size, steps[bad_index.step])
+}
+
 // Whether the steps end with each shared item in its new place, without having removed it, and with
 // an inserted item in every other place.
 spec fn keeps_shared<K: Equal, P>(old_keys: [K], new_keys: [K], steps: [Step<P>]) -> Bool {
   are_sources(old_keys, new_keys, origins(old_keys.size, steps))
 }
 
+// Whether no script that keeps the shared items has fewer moves than these steps.
 spec fn has_fewest_moves<K: Equal, P>(old_keys: [K], new_keys: [K], steps: [Step<P>]) -> Bool {
   every other: List<Step<P>> {
     if keeps_shared(old_keys, new_keys, other) { counts(steps).moves <= counts(other).moves }
