@@ -148,6 +148,5 @@ pub proof fn count_unmatched<K: Equal>(old_keys: [K], new_keys: [K], sources: [S
   claim range_list(0, old_keys.size).count(at => not sources.any(source => source == at))
     == old_keys.count(key => not new_keys.has(key))
 
-  prove every at, key in new_keys { (sources[at] is none) == not old_keys.has(key) }
   prove every at, key in old_keys { sources.any(source => source == at) == new_keys.has(key) }
 }
