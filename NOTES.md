@@ -8,13 +8,16 @@
 ## Rules that must always hold
 1. Applying the steps in order to my old list gives me my new one.
 2. Every index is valid for the list as it stands when its step runs.
-3. An item whose key is in both lists is never removed or inserted, and is updated only if it has changed.
+3. An item whose key is in both lists is never removed or inserted, and is updated only if it has changed. No step is repeated or undone by a later one.
 4. No script that keeps those items, and moves one at a time, uses fewer moves. Identical lists need no steps.
 5. Lists with a duplicate key are refused, and no others are, unless a key can't be ordered.
 6. Steps that don't fit my list are refused, and leave it as it was.
 7. Planning takes about n log n time, however the lists are arranged.
+8. No lists or steps make the package panic, unless one of my own functions does.
+9. Importing the package doesn't stop my program from proving.
 
 ## Other rules that a user would notice
-- If both lists have bad keys, the old list's is reported. Within a list, a NaN is reported before a duplicate, and of several duplicates, the least key's first two positions.
+- If both lists have bad keys, the old list's is reported. Within a list, the first NaN is reported before a duplicate, and of several duplicates, the least key's first two positions.
+- `carry` is called once for each new or changed item, in the new list's order. If the lists are refused, neither it nor `has_changed` is called.
 - Keys are the same if `==` says so, so 0.0 and -0.0 are duplicates.
 - Where several sets of items could stay put, which one does is unspecified, but the same lists always give the same steps.
