@@ -1,7 +1,7 @@
 #!/bin/sh
 # Proves a separate program whose own claims rest on this package's. It has to prove those again
 # for its own types, by stricter rules than the package's own project does, and without proofs/.
-# That takes minutes, so run it by hand, from the project's top, after you change a claim or a proof.
+# That takes minutes, so run it by hand, from the project's top, after you change a proof.
 set -eu
 
 package=$PWD

@@ -36,7 +36,9 @@ ARRANGEMENTS = {
 
 # Every shared item has changed, so it needs an update. The second call copies no text.
 PLAN = "plan(olds, news, item => item, (_, _) => true).size catch _ { 0 }"
-PLAN_BORROWED = "plan_with(olds, news, item => item[..], (_, _) => true, at => at).size catch _ { 0 }"
+PLAN_BORROWED = (
+    "plan_with(olds, news, item => item[..], (_, _) => true, at => at).size catch _ { 0 }"
+)
 
 
 def work_of(setups, action):
@@ -78,7 +80,8 @@ def is_within(what, value, low, high):
 def check_growth(kind, lists):
     # Over these sizes, work of n gives 0.5, n log n gives 1, n log^2 n gives 1.9 and n^2 gives 68.
     small, large = 1 << 8, 1 << 15
-    for name, less, more in zip(ARRANGEMENTS, work_of(lists(small), PLAN), work_of(lists(large), PLAN)):
+    small_work, large_work = work_of(lists(small), PLAN), work_of(lists(large), PLAN)
+    for name, less, more in zip(ARRANGEMENTS, small_work, large_work):
         growth = (more / n_log_n(large)) / (less / n_log_n(small))
         yield is_within(f"growth of work per n log n, {kind}, {name}", growth, 0, 1.2)
 
