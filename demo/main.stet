@@ -1,4 +1,9 @@
 // A music player sends the edits to a playlist to a speaker, which has the old one.
+
+// These cover the package's code too, so proving the demo shows that its users can write them.
+must not panic
+must terminate
+
 import json { Json }
 import reconcile { Step }
 

@@ -1,6 +1,7 @@
 #!/bin/sh
 # Proves a separate program that says `must not panic`, which covers this package's code too. It has
 # no `claim never panics`, since that would let the prover look deeper than the `must` line does.
+# It reaches all that the package offers, with numbers, texts, floats and borrowing tuples as keys.
 # That takes minutes, so run it by hand, from the project's top, after you change the package.
 set -eu
 
@@ -15,18 +16,43 @@ stet add "$package" lists/reconcile
 cat > src/main.stet <<'END'
 must not panic
 
-import lists/reconcile
+import lists/reconcile { BadIndex, BadKey }
 
-data Song { id: Int, title: Text }
+data Item<K> { key: K, title: Text }
+unique type Widget { label: Text }
 
-fn sync(edit playlist: List<Song>, wanted: [Song]) {
-  steps = reconcile.plan(playlist, wanted, song => song.id, (a, b) => a.title != b.title)
-  reconcile.apply(edit playlist, steps)
+fn sync<K: Ordered + Copy + Owned>(take key: K) {
+  var items = List<Item<K>>()
+  wanted = [Item { key, title: "Dawn" }]
+  steps = reconcile.plan(items, wanted, item => item.key, (a, b) => a.title != b.title)
+  reconcile.apply(edit items, steps)
+}
+
+fn show(old_labels: [Text], new_labels: [Text]) {
+  var widgets = old_labels.map(label => Widget { label })
+  steps = reconcile.plan_with(
+    old_labels,
+    new_labels,
+    label => (label.size, label[..]),
+    (_, _) => false,
+    at => Widget { label: new_labels[at] },
+  )
+
+  reconcile.apply(edit widgets, steps)
 }
 
 fn main() {
-  var playlist = List<Song>()
-  sync(edit playlist, [Song { id: 1, title: "Dawn" }])
+  {
+    sync<Int>(1)
+    sync<Text>("a")
+    sync<F64>(1.5)
+    show(["a", "b"], ["b", "c"])
+  } catch e {
+    match e {
+      BadKey(bad_key) => Console.print("{bad_key}")
+      BadIndex(bad_index) => Console.print("{bad_index}")
+    }
+  }
 }
 END
 
