@@ -120,19 +120,14 @@ pub fn plan_with<T, K: Ordered, P>(
     result.size == 0 or any item in old_items { has_changed(item, item) }
   }
 
-  sources = matching.find_sources(old_items.map(key), new_items.map(key))
-  proof matching.count_unmatched(old_keys, new_keys, sources)
+  pairing = matching.pair_keys(old_items.map(key), new_items.map(key))
+  proof matching.count_unmatched(old_keys, new_keys, pairing.sources)
   prove every at, item in new_items {
-    (sources[at] is some(from) and has_changed(old_items[from], item))
+    (pairing.sources[at] is some(from) and has_changed(old_items[from], item))
       == old_items.any(old_item => key(old_item) == key(item) and has_changed(old_item, item))
   }
 
-  script.write(
-    old_items.size,
-    sources,
-    (from, to) => has_changed(old_items[from], new_items[to]),
-    carry,
-  )
+  script.write(pairing, (from, to) => has_changed(old_items[from], new_items[to]), carry)
 }
 
 // Runs the steps on a list, in order. Steps may come from elsewhere, so it checks them all first,

@@ -22,12 +22,22 @@ table side_name(side: Side) -> Str {
   :new_list => "new"
 }
 
-// For each new key, returns its position among the old keys, or none if it isn't there.
-pub fn find_sources<K: Ordered>(old_keys: [K], new_keys: [K]) -> List<Size?> fails BadKey {
+// Which items of two lists are the same item.
+pub type Pairing {
+  pub readonly old_size: Size,
+  pub readonly sources: List<Size?>,  // Each new item's old position, or none if it has none.
+}
+  // Each source is in the old list, and no old item is paired twice.
+  claim are_distinct_positions(@old_size, @sources)
+
+// Pairs each new key with the old key that's equal to it, if there is one.
+pub fn pair_keys<K: Ordered>(old_keys: [K], new_keys: [K]) -> Pairing fails BadKey {
   claim succeeds == (are_usable(old_keys) and are_usable(new_keys))
   claim if fails bad_key { is_reported(old_keys, new_keys, bad_key) }
-  claim if succeeds { are_sources(old_keys, new_keys, result) }
-  claim if succeeds { are_distinct_positions(old_keys.size, result) }
+  claim if succeeds {
+    result.old_size == old_keys.size and are_sources(old_keys, new_keys, result.sources)
+  }
+
   claim never panics
 
   old_order = key_order(old_keys, :old_list)
@@ -54,7 +64,7 @@ pub fn find_sources<K: Ordered>(old_keys: [K], new_keys: [K]) -> List<Size?> fai
     }
   }
 
-  sources
+  Pairing { old_size: old_keys.size, sources }
 }
 
 // Returns the keys' positions, from the least key's to the greatest's.
@@ -133,7 +143,7 @@ spec fn is_source<K: Equal>(old_keys: [K], key: K, source: Size?) -> Bool {
   }
 }
 
-pub spec fn are_distinct_positions(old_size: Size, sources: [Size?]) -> Bool {
+spec fn are_distinct_positions(old_size: Size, sources: [Size?]) -> Bool {
   every j, source in sources {
     if source is some(position) {
       position < old_size and every i in 0..j { sources[i] != source }

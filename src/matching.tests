@@ -1,3 +1,7 @@
+fn find_sources<K: Ordered>(old_keys: [K], new_keys: [K]) -> List<Size?> {
+  pair_keys(old_keys, new_keys).sources
+}
+
 expect find_sources([30, 10, 20], [20, 40, 30, 5]) == [2, none, 0, none]
 expect find_sources(["b", "a"], ["a", "ab", "b"]) == [1, none, 0]
 expect find_sources([(1, "b"), (1, "a")], [(1, "a"), (2, "a")]) == [1, none]

@@ -2,18 +2,19 @@
 import ../reconcile { Step }
 import ./fewest_moves
 import ./increasing
-import ./matching { are_distinct_positions }
+import ./matching { Pairing }
 import ./model { Counts, all_fit, counts, histories, origins }
 import ./writer { Writer }
 
-// `sources` has the old position of each new item, or none if it has to be inserted. `has_changed`
-// is given an old position and a new one, and `carry` is given a new one.
+// `has_changed` is given an old position and a new one, and `carry` is given a new one.
 pub fn write<P>(
-  old_size: Size,
-  sources: [Size?],
+  pairing: Pairing,
   has_changed: fn(Size, Size) -> Bool,
   carry: fn(Size) -> P,
 ) -> List<Step<P>> {
+  spec old_size = pairing.old_size
+  spec sources = pairing.sources
+
   from carry
   claim all_fit(old_size, result) and histories(old_size, result).size == sources.size
   claim every target, item in histories(old_size, result) {
@@ -47,12 +48,12 @@ pub fn write<P>(
     prove counts(result).removes == 0
   }
 
-  is_kept = mark_kept(old_size, sources)
-  stays = increasing.mark_longest(sources)
-  var writer = Writer<P>.new(old_size)
+  is_kept = mark_kept(pairing)
+  stays = increasing.mark_longest(pairing.sources)
+  var writer = Writer<P>.new(pairing.old_size)
 
   // Removing from the back leaves fewer items to shift when the steps run.
-  for position in reverse 0..old_size {
+  for position in reverse 0..pairing.old_size {
     invariant writer.waiting.size == old_size
     invariant writer.placed().size == 0 and writer.passed == 0
     invariant every at, waits in writer.waiting { waits == (at < position or is_kept[at]) }
@@ -62,7 +63,7 @@ pub fn write<P>(
     if not is_kept[position] { writer.remove(position) }
   }
 
-  for target, source in sources {
+  for target, source in pairing.sources {
     invariant writer.waiting.size == old_size
     invariant writer.placed().size == target
     invariant every at in target..sources.size {
@@ -109,19 +110,19 @@ pub fn write<P>(
 }
 
 // For each old position, whether its item is in the new list.
-fn mark_kept(old_size: Size, sources: [Size?]) -> List<Bool> {
-  claim result.size == old_size and are_distinct_positions(old_size, sources)
-  claim every position, is_kept in result { is_kept == sources.any(source => source == position) }
+fn mark_kept(pairing: Pairing) -> List<Bool> {
+  claim result.size == pairing.old_size
+  claim every position, is_kept in result {
+    is_kept == pairing.sources.any(source => source == position)
+  }
 
-  var is_kept = List.filled(old_size, false)
-  for done, source in sources {
+  var is_kept = List.filled(pairing.old_size, false)
+  for done, source in pairing.sources {
     invariant every position, was_seen in is_kept {
-      was_seen == any at in 0..done { sources[at] == position }
+      was_seen == any at in 0..done { pairing.sources[at] == position }
     }
 
-    position = source else continue
-    if is_kept[position] { panic("two new items were matched with one old item") }
-    is_kept[position] = true
+    if source is some(position) { is_kept[position] = true }
   }
 
   is_kept
