@@ -28,6 +28,11 @@ test "an item that the test calls unchanged is left as it is" {
   expect plan(['a'], ['A'], letter => letter.lower_ascii(), (_, _) => false) == []
 }
 
+test "an item that the test says differs from itself is updated, even in identical lists" {
+  gains = [(1, 0.5), (2, 0.0 / 0.0)]
+  expect plan(gains, gains, gain => gain.0, (a, b) => a != b) is [:update(1, _)]
+}
+
 test "a key is made once for each item, and each shared pair is compared once, old item first" {
   var keyed = List<Int>(), compared = List<(Int, Int)>()
   _ = plan(

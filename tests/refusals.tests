@@ -25,6 +25,15 @@ test "the first NaN is reported before a duplicate" {
   expect plan_keys([1.0], [1.0, 1.0, nan, nan]) fails :unordered(:new_list, 2)
 }
 
+data Score { round: Int, points: F64 }
+Score is Ordered
+
+test "a float inside a list or a record counts as it does by itself" {
+  expect plan_keys<List<F64>>([[1.0], [2.0, nan]], []) fails :unordered(:old_list, 1)
+  expect plan_keys<List<F64>>([], [[0.0], [-0.0, 1.0], [-0.0]]) fails :duplicate(:new_list, 0, 2)
+  expect plan_keys<Score>([Score { round: 1, points: nan }], []) fails :unordered(:old_list, 0)
+}
+
 // Finds a list's bad key by looking at every pair, with no sorting.
 fn plain_bad_key(keys: [F64], side: Side) -> BadKey? {
   if keys.find_where(key => key.is_nan()) is some(at) { return :unordered(side, at) }
