@@ -2,6 +2,7 @@
 
 pub module
 
+import ./src/applying
 import ./src/contents
 import ./src/matching { are_sources, are_usable, is_reported }
 import ./src/model { all_fit, applied, counts, fits, histories, origins, size_after }
@@ -132,6 +133,9 @@ pub fn plan_with<T, K: Ordered, P>(
 
 // Runs the steps on a list, in order. Steps may come from elsewhere, so it checks them all first,
 // and a failure leaves the list as it was.
+//
+// For n items and s steps, it takes (n + s) log (n + s) time at most. If the steps are only updates
+// and edits at the list's end, the time doesn't grow with n.
 pub fn apply<T>(edit list: List<T>, take steps: List<Step<T>>) fails BadIndex {
   claim succeeds == all_fit(old list.size, old steps)
   claim if fails bad_index { is_first_misfit(old list.size, old steps, bad_index) }
@@ -139,17 +143,7 @@ pub fn apply<T>(edit list: List<T>, take steps: List<Step<T>>) fails BadIndex {
   claim never panics
 
   check_indexes(list, steps)
-  for done, step in take steps {
-    invariant list.size == size_after(old list.size, (old steps)[..done])
-    invariant identical(list, applied(old list, (old steps)[..done]))
-
-    match take step {
-      :remove(at) => _ = list.remove(at)
-      :insert(at, item) => list.insert(at, item)
-      :update(at, item) => list[at] = item
-      :move(from, to) => list.insert(to, list.remove(from))
-    }
-  }
+  applying.run(edit list, steps)
 }
 
 fn check_indexes<T>(list: [T], steps: [Step<T>]) fails BadIndex {
