@@ -52,7 +52,7 @@ fn shuffled(ids: [Int], seed: Int) -> List<Int> {
   mixed
 }
 
-// Applying a step shifts the items after it, so this uses a shorter list.
+// This plan has removals, inserts and moves together. test/large_apply.stet watches the time.
 fn check_applying(ids: [Int]) {
   var list = shuffled(ids[..ids.size * 9 / 10], 3)
   wanted = shuffled(ids[ids.size / 10..], 4)
@@ -76,5 +76,5 @@ fn main() {
   if not (1900 < unmoved < 2100) { panic("{unmoved} items weren't moved") }
 
   check_titles(mixed)
-  check_applying(ids[..50_000])
+  check_applying(ids)
 }
