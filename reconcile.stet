@@ -5,7 +5,7 @@ pub module
 import ./src/applying
 import ./src/contents
 import ./src/matching { are_sources, are_usable, is_reported }
-import ./src/model { all_fit, applied, counts, fits, histories, origins, size_after }
+import ./src/model { all_fit, applied, counts, histories, is_first_misfit, origins }
 import ./src/script
 
 // One edit to a list. Each index refers to the list as it stands when the step runs.
@@ -142,33 +142,8 @@ pub fn apply<T>(edit list: List<T>, take steps: List<Step<T>>) fails BadIndex {
   claim identical(list, if succeeds { applied(old list, old steps) } else { old list })
   claim never panics
 
-  check_indexes(list, steps)
-  applying.run(edit list, steps)
-}
-
-fn check_indexes<T>(list: [T], steps: [Step<T>]) fails BadIndex {
-  claim succeeds == all_fit(list.size, steps)
-  claim if fails bad_index { is_first_misfit(list.size, steps, bad_index) }
-  claim never panics
-
-  var size: Size = list.size
-  for position, step in steps {
-    size = match step {
-      :remove(at) if at < size => size - 1
-      :insert(at, _) if at <= size => size + 1
-      :update(at, _) if at < size => size
-      :move(from, to) if from < size and to < size => size
-      else => fail BadIndex { step: position, size }
-    }
-  }
-}
-
-// Whether this names the first step that doesn't fit, and the size that the list would have had.
-spec fn is_first_misfit<T>(size: Int, steps: [Step<T>], bad_index: BadIndex) -> Bool {
-  bad_index.step < steps.size
-    and all_fit(size, steps[..bad_index.step])
-    and bad_index.size == size_after(size, steps[..bad_index.step])
-    and not fits(bad_index.size, steps[bad_index.step])
+  checked = applying.check_indexes(list, steps)
+  applying.run(edit list, checked)
 }
 
 // Whether the steps end with each shared item in its new place, without having removed it, and with

@@ -1,6 +1,6 @@
-// Runs steps whose indexes have been checked, on the list itself or in a tree.
-import ../reconcile { Step }
-import ./model { applied, size_after }
+// Checks steps' indexes, and runs the steps on the list itself or in a tree.
+import ../reconcile { BadIndex, Step }
+import ./model { all_fit, applied, is_first_misfit, size_after }
 import ./tree { Tree }
 
 // Steps run in place if they shift at most this many items for each item of the list, and for each
@@ -8,22 +8,60 @@ import ./tree { Tree }
 const shifts_per_item = 128
 const shifts_per_step = 1024
 
-pub fn run<T>(edit list: List<T>, take steps: List<Step<T>>) {
-  if shifts_few(list, steps) {
-    run_in_place(edit list, steps)
+// Steps that fit a list of this size.
+pub type Checked<T> { pub readonly size: Size, pub readonly steps: List<Step<T>> }
+  claim all_fit(@size, @steps)
+
+pub fn check_indexes<T>(list: [T], take steps: List<Step<T>>) -> Checked<T> fails BadIndex {
+  claim succeeds == all_fit(list.size, old steps)
+  claim if fails bad_index { is_first_misfit(list.size, old steps, bad_index) }
+  claim if succeeds {
+    result.size == list.size and identical(result.steps, old steps)
+  }
+
+  claim never panics
+
+  var size: Size = list.size
+  for position, step in steps {
+    size = match step {
+      :remove(at) if at < size => size - 1
+      :insert(at, _) if at <= size => size + 1
+      :update(at, _) if at < size => size
+      :move(from, to) if from < size and to < size => size
+      else => fail BadIndex { step: position, size }
+    }
+  }
+
+  Checked { size: list.size, steps }
+}
+
+pub fn run<T>(edit list: List<T>, take checked: Checked<T>) {
+  require list.size == checked.size
+  claim identical(list, applied(old list, old checked.steps))
+  claim never panics
+
+  if shifts_few(list, checked) {
+    run_in_place(edit list, checked)
   } else {
-    run_in_tree(edit list, steps)
+    run_in_tree(edit list, checked)
   }
 }
 
 // Whether running the steps in place would stay within the allowance. Counting the steps wouldn't
 // do, since any number of updates, or of edits at the list's end, shift nothing.
-fn shifts_few<T>(list: [T], steps: [Step<T>]) -> Bool {
+fn shifts_few<T>(list: [T], checked: Checked<T>) -> Bool {
+  require list.size == checked.size
+  claim never panics
+
+  steps = checked.steps
+
   // A step shifts each item at most twice, so a short plan's shifts needn't be counted.
   if steps.size <= shifts_per_item / 2 { return true }
 
   var size: Int = list.size, allowed = shifts_per_item * list.size + shifts_per_step * steps.size
-  for step in steps {
+  for done, step in steps {
+    invariant size == size_after(list.size, steps[..done])
+
     match step {
       :remove(at) => {
         size -= 1
@@ -43,10 +81,14 @@ fn shifts_few<T>(list: [T], steps: [Step<T>]) -> Bool {
   true
 }
 
-fn run_in_place<T>(edit list: List<T>, take steps: List<Step<T>>) {
-  for done, step in take steps {
-    invariant list.size == size_after(old list.size, (old steps)[..done])
-    invariant identical(list, applied(old list, (old steps)[..done]))
+fn run_in_place<T>(edit list: List<T>, take checked: Checked<T>) {
+  require list.size == checked.size
+  claim identical(list, applied(old list, old checked.steps))
+  claim never panics
+
+  for done, step in take checked.steps {
+    invariant list.size == size_after(old list.size, (old checked.steps)[..done])
+    invariant identical(list, applied(old list, (old checked.steps)[..done]))
 
     match take step {
       :remove(at) => _ = list.remove(at)
@@ -57,16 +99,23 @@ fn run_in_place<T>(edit list: List<T>, take steps: List<Step<T>>) {
   }
 }
 
-fn run_in_tree<T>(edit list: List<T>, take steps: List<Step<T>>) {
-  var items = Tree.drain(edit list)
-  for step in take steps {
+fn run_in_tree<T>(edit list: List<T>, take checked: Checked<T>) {
+  require list.size == checked.size
+  claim identical(list, applied(old list, old checked.steps))
+  claim never panics
+
+  var tree = Tree.drain(edit list)
+  for done, step in take checked.steps {
+    invariant tree.size == size_after(old list.size, (old checked.steps)[..done])
+    invariant identical(tree.items(), applied(old list, (old checked.steps)[..done]))
+
     match take step {
-      :remove(at) => _ = items.remove(at)
-      :insert(at, item) => items.insert(at, item)
-      :update(at, item) => items.update(at, item)
-      :move(from, to) => items.insert(to, items.remove(from))
+      :remove(at) => _ = tree.remove(at)
+      :insert(at, item) => tree.insert(at, item)
+      :update(at, item) => tree.update(at, item)
+      :move(from, to) => tree.insert(to, tree.remove(from))
     }
   }
 
-  items.append_to(edit list)
+  tree.append_to(edit list)
 }

@@ -21,14 +21,18 @@ test "a tree gives the list that running the steps one at a time does" {
   var rng = random.new(each(0..3)), list = List.filled_by(each(0, 1, 33, 1000), id => "old {id}")
   var expected = copy list
   steps = random_steps(edit rng, list.size, each(0, 5, 1500))
-  for step in steps { run_in_place(edit expected, [step]) }
-  run_in_tree(edit list, steps)
+  for step in steps { run_in_place(edit expected, check_indexes(expected, [step])) }
+  run_in_tree(edit list, check_indexes(list, steps))
   expect list == expected
+}
+
+fn has_few_shifts(list: [Int], take steps: List<Step<Int>>) -> Bool {
+  shifts_few(list, check_indexes(list, steps))
 }
 
 // Whether this many rounds of some steps run in place, on a list of 10,000 items.
 fn runs_in_place(rounds: Size, steps: List<Step<Int>>) -> Bool {
-  shifts_few(List.filled(10_000, 0), List.filled(rounds, steps).flatten())
+  has_few_shifts(List.filled(10_000, 0), List.filled(rounds, steps).flatten())
 }
 
 test "short plans run in place, and so do long ones that shift nothing" {
@@ -45,7 +49,7 @@ test "many steps near the front run in a tree" {
 
 test "the shifts are counted for the list as it grows and shrinks" {
   ids = List.filled_by(5000, id => id)
-  expect shifts_few<Int>([], ids.map(id => :insert(id, id)))
-  expect shifts_few<Int>(ids, ids.reversed().map(id => :remove(id)))
-  expect not shifts_few<Int>([], ids.map(id => :insert(0, id)))
+  expect has_few_shifts([], ids.map(id => :insert(id, id)))
+  expect has_few_shifts(ids, ids.reversed().map(id => :remove(id)))
+  expect not has_few_shifts([], ids.map(id => :insert(0, id)))
 }

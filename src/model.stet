@@ -1,5 +1,5 @@
 // What steps mean. The claims are written in these terms, which are never compiled.
-import ../reconcile { Step }
+import ../reconcile { BadIndex, Step }
 
 // Whether a step's indexes are valid for a list of this size.
 pub spec fn fits<T>(size: Int, step: Step<T>) -> Bool {
@@ -17,6 +17,14 @@ pub spec fn size_after<T>(size: Int, steps: [Step<T>]) -> Int {
 // Whether every index is valid at the moment when its step runs.
 pub spec fn all_fit<T>(size: Int, steps: [Step<T>]) -> Bool {
   every at, step in steps { fits(size_after(size, steps[..at]), step) }
+}
+
+// Whether this names the first step that doesn't fit, and the size that the list would have had.
+pub spec fn is_first_misfit<T>(size: Int, steps: [Step<T>], bad_index: BadIndex) -> Bool {
+  bad_index.step < steps.size
+    and all_fit(size, steps[..bad_index.step])
+    and bad_index.size == size_after(size, steps[..bad_index.step])
+    and not fits(bad_index.size, steps[bad_index.step])
 }
 
 pub spec fn inserted<T: Exact>(list: [T], at: Int, item: T) -> [T] {

@@ -1,4 +1,8 @@
 // A list that can be edited at any index in logarithmic time.
+import ./model { inserted }
+
+// The most that a Size can count. No list and steps come near it.
+const max_size = 1 << 56
 
 // A node with more items or children than this is split in two.
 const max_width = 32
@@ -9,18 +13,27 @@ const max_width = 32
 // The tree is held open at one leaf, with the branches above it on a stack. That takes the place of
 // recursion, which can't be proved not to panic.
 pub type Tree<T> { path: List<Fork<T>>, leaf: List<T>, pub readonly size: Size }
+  claim @size == before(@path).size + @leaf.size + after(@path).size
 
 type Node<T> = leaf(List<T>) | branch(Branch<T>)
 
 type Branch<T> { children: List<Node<T>>, size: Size }
+  claim @children.size > 0 and @size == joined(@children).size
 
 // A branch whose child at `slot` has been taken out. `size` counts the items of the others.
 type Fork<T> { others: List<Node<T>>, slot: Size, size: Size }
+  claim @slot <= @others.size
+  claim @size == joined(@others[..@slot]).size + joined(@others[@slot..]).size
 
 // Moves a list's items into a tree. The list keeps its capacity.
 pub fn Tree.drain(edit list: List<T>) -> Tree<T> {
+  claim identical(result.items(), old list) and list.size == 0
+  claim never panics
+
   var tree = Tree<T> { path: [], leaf: [], size: 0 }
   while list.size > 0 {
+    invariant identical(list + tree.items(), old list)
+
     tree.prepend(list.split_off(max(list.size - max_width / 2, 0)))
   }
 
@@ -29,13 +42,19 @@ pub fn Tree.drain(edit list: List<T>) -> Tree<T> {
 
 // Adds a few items at the front. A leaf that's too wide is only split once, so many would be slow.
 fn Tree.prepend(edit self, take items: List<T>) {
+  require @size + items.size <= max_size
+  claim identical(@items(), old items + (old self).items())
+  claim never panics
+
   _ = @seek(0)
   @size += items.size
   @leaf.replace_range(0, 0, items)
 }
 
 pub fn Tree.insert(edit self, at: Size, take item: T) {
-  require at <= @size
+  require at <= @size < max_size
+  claim identical(@items(), inserted((old self).items(), at, old item))
+  claim never panics
 
   offset = @seek(at)
   @leaf.insert(offset, item)
@@ -44,6 +63,9 @@ pub fn Tree.insert(edit self, at: Size, take item: T) {
 
 pub fn Tree.remove(edit self, at: Size) -> T {
   require at < @size
+  claim identical(result, (old self).items()[at])
+  claim identical(@items(), (old self).items().without(at))
+  claim never panics
 
   offset = @seek(at)
   @size -= 1
@@ -52,6 +74,8 @@ pub fn Tree.remove(edit self, at: Size) -> T {
 
 pub fn Tree.update(edit self, at: Size, take item: T) {
   require at < @size
+  claim identical(@items(), (old self).items().with_item_at(at, old item))
+  claim never panics
 
   offset = @seek(at)
   @leaf[offset] = item
@@ -59,37 +83,49 @@ pub fn Tree.update(edit self, at: Size, take item: T) {
 
 // Moves the items to the end of a list.
 pub fn Tree.append_to(take self, edit list: List<T>) {
-  var waiting: List<Node<T>> = [climb(edit @path, @leaf.take())]  // The next node is the last.
-  while waiting.pop() is some(node) {
-    match take node {
+  claim identical(list, old list + (old self).items())
+  claim never panics
+
+  // This holds at most one branch's children for each level, so it's cheap to shift.
+  var waiting: List<Node<T>> = [@take_root()]
+  while waiting.size > 0 {
+    invariant identical(list + joined(waiting), old list + (old self).items())
+    decreases waiting.sum(node => node_count(node))
+
+    proof split_around(waiting, 0)
+    match waiting.remove(0) {
       :leaf(items) => list.append(items)
-      :branch(branch) => {
-        var children = take branch.children
-        children.reverse()
-        waiting.append(children)
-      }
+      :branch(branch) => waiting.replace_range(0, 0, take branch.children)
     }
   }
 }
 
 // Opens the leaf that has this index, or the last leaf for the end. Returns the index within it.
 fn Tree.seek(edit self, at: Size) -> Size {
-  root = climb(edit @path, @leaf.take())
-  (leaf, offset) = descend(edit @path, root, at)
-  @leaf = leaf
-  offset
-}
+  require at <= @size
+  claim identical(@items(), (old self).items()) and @size == old @size
+  claim before(@path).size + result == at
+  claim result < @leaf.size or (result == @leaf.size and at == @size)
+  claim never panics
 
-// Opens the branches from the root down to an index. Returns its leaf, and the index within that.
-fn descend<T>(edit path: List<Fork<T>>, take root: Node<T>, at: Size) -> (List<T>, Size) {
-  var node = root, offset = at
+  size = @size
+  var node = @take_root(), offset = at
   loop {
+    invariant identical(before(@path) + contents(node) + after(@path), (old self).items())
+    invariant before(@path).size + offset == at
+    invariant offset < node.size() or (offset == node.size() and at == size)
+    decreases node_count(node)
+
     match take node {
-      :leaf(items) => return (items, offset)
+      :leaf(items) => {
+        @leaf = items
+        @size = size
+        return offset
+      }
       :branch(branch) => {
         (slot, rest) = branch.locate(offset)
         (fork, child) = branch.open(slot)
-        path.push(fork)
+        @path.push(fork)
         node = child
         offset = rest
       }
@@ -97,10 +133,19 @@ fn descend<T>(edit path: List<Fork<T>>, take root: Node<T>, at: Size) -> (List<T
   }
 }
 
-// Closes the branches above a leaf, and returns the root.
-fn climb<T>(edit path: List<Fork<T>>, take leaf: List<T>) -> Node<T> {
-  var node: Node<T> = :leaf(leaf)
-  while path.pop() is some(fork) { node = fork.close(node) }
+// Closes the branches above the open leaf, and returns the root. That leaves the tree empty.
+fn Tree.take_root(edit self) -> Node<T> {
+  claim identical(contents(result), (old self).items()) and @path.size == 0
+  claim never panics
+
+  var node: Node<T> = :leaf(@leaf.take())
+  while @path.pop() is some(fork) {
+    invariant identical(before(@path) + contents(node) + after(@path), (old self).items())
+
+    node = fork.close(node)
+  }
+
+  @size = 0
 
   // The tree only gets taller here, so all its leaves are at the same depth.
   if node.width() > max_width { Fork<T> { others: [], slot: 0, size: 0 }.close(node) } else { node }
@@ -108,16 +153,32 @@ fn climb<T>(edit path: List<Fork<T>>, take leaf: List<T>) -> Node<T> {
 
 // Returns which child has this index, or the last for the end, and the index within that child.
 fn Branch.locate(self, at: Size) -> (Size, Size) {
+  require at <= @size
+  claim result.0 < @children.size and joined(@children[..result.0]).size + result.1 == at
+  claim result.1 < @children[result.0].size()
+    or (result.1 == @children[result.0].size() and at == @size)
+  claim never panics
+
   var slot: Size = 0, offset = at
   while slot < @children.size - 1 and offset >= @children[slot].size() {
+    invariant slot < @children.size and joined(@children[..slot]).size + offset == at
+
     offset -= @children[slot].size()
     slot += 1
   }
 
+  proof split_around(@children, slot)
   (slot, offset)
 }
 
 fn Branch.open(take self, slot: Size) -> (Fork<T>, Node<T>) {
+  require slot < @children.size
+  claim identical(result.1, (old @children)[slot])
+  claim identical(result.0.before(), joined((old @children)[..slot]))
+  claim identical(result.0.before() + contents(result.1) + result.0.after(), joined(old @children))
+  claim never panics
+
+  proof split_around(@children, slot)
   var others = take @children
   child = others.remove(slot)
   (Fork { others, slot, size: @size - child.size() }, child)
@@ -125,6 +186,10 @@ fn Branch.open(take self, slot: Size) -> (Fork<T>, Node<T>) {
 
 // Puts the child back, in two halves if it has grown too wide.
 fn Fork.close(take self, take child: Node<T>) -> Node<T> {
+  require @size + child.size() <= max_size
+  claim identical(contents(result), (old self).before() + contents(old child) + (old self).after())
+  claim never panics
+
   size = @size + child.size()
   var children = take @others
   if child.width() > max_width {
@@ -138,16 +203,39 @@ fn Fork.close(take self, take child: Node<T>) -> Node<T> {
 }
 
 fn Node.halves(take self) -> (Node<T>, Node<T>) {
+  require @width() >= 2
+  claim identical(contents(result.0) + contents(result.1), contents(old self))
+  claim never panics
+
   match take self {
     :leaf(items) => {
       (front, back) = halve(items)
       (:leaf(front), :leaf(back))
     }
     :branch(branch) => {
-      (front, back) = halve(take branch.children)
-      (branch_of(front), branch_of(back))
+      (front, back) = branch.halves()
+      (:branch(front), :branch(back))
     }
   }
+}
+
+fn Branch.halves(take self) -> (Branch<T>, Branch<T>) {
+  require @children.size >= 2
+  claim identical(joined(result.0.children) + joined(result.1.children), joined(old @children))
+  claim never panics
+
+  (front, back) = halve(take @children)
+  prove identical(front + back, old @children)
+  proof join(front, back)
+  var size: Size = 0
+  for done, child in front {
+    invariant size == joined(front[..done]).size
+
+    proof split_around(front, done)
+    size += child.size()
+  }
+
+  (Branch { children: front, size }, Branch { children: back, size: @size - size })
 }
 
 fn halve<T>(take list: List<T>) -> (List<T>, List<T>) {
@@ -155,12 +243,9 @@ fn halve<T>(take list: List<T>) -> (List<T>, List<T>) {
   (list, back)
 }
 
-fn branch_of<T>(take children: List<Node<T>>) -> Node<T> {
-  size = children.sum(child => child.size())
-  :branch(Branch { children, size })
-}
-
 fn Node.size(self) -> Size {
+  claim result == contents(self).size
+
   match self {
     :leaf(items) => items.size
     :branch(branch) => branch.size
@@ -172,4 +257,56 @@ fn Node.width(self) -> Size {
     :leaf(items) => items.size
     :branch(branch) => branch.children.size
   }
+}
+
+// The list that the tree stands for.
+pub spec fn Tree.items(self) -> [T] { before(@path) + @leaf + after(@path) }
+
+spec fn contents<T>(node: Node<T>) -> [T] {
+  match node {
+    :leaf(items) => items
+    :branch(branch) => branch.children.flat_map(child => contents(child))
+  }
+}
+
+spec fn joined<T>(nodes: [Node<T>]) -> [T] { nodes.flat_map(child => contents(child)) }
+
+// The items on each side of the child that was taken out.
+spec fn Fork.before(self) -> [T] { joined(@others[..@slot]) }
+spec fn Fork.after(self) -> [T] { joined(@others[@slot..]) }
+
+// The items on each side of the node that a path leads to.
+spec fn before<T>(path: [Fork<T>]) -> [T] {
+  fork = path.last() else return []
+  before(path[..path.size - 1]) + fork.before()
+}
+
+spec fn after<T>(path: [Fork<T>]) -> [T] {
+  fork = path.last() else return []
+  fork.after() + after(path[..path.size - 1])
+}
+
+spec fn node_count<T>(node: Node<T>) -> Int {
+  claim result > 0
+
+  match node {
+    :leaf(_) => 1
+    :branch(branch) => 1 + branch.children.sum(child => node_count(child))
+  }
+}
+
+proof fn join<T>(front: [Node<T>], back: [Node<T>]) {
+  claim identical(joined(front + back), joined(front) + joined(back))
+}
+
+proof fn split_around<T>(nodes: [Node<T>], slot: Int) {
+  require 0 <= slot < nodes.size
+  claim identical(
+    joined(nodes),
+    joined(nodes[..slot]) + contents(nodes[slot]) + joined(nodes[slot + 1..]),
+  )
+
+  prove identical(nodes, nodes[..slot] + [nodes[slot]] + nodes[slot + 1..])
+
+  join(nodes[..slot] + [nodes[slot]], nodes[slot + 1..])
 }

@@ -55,6 +55,5 @@ test "the tree stays balanced, wherever the inserts go" {
   percent = each(0, 37, 50, 100)
   var tree = tree_of(each(0, 10_000))
   while tree.size < 20_000 { tree.insert(tree.size * percent / 100, 0) }
-  var path = take tree.path
-  expect checked_height(climb(edit path, take tree.leaf), 2) == 3
+  expect checked_height(tree.take_root(), 2) == 3
 }

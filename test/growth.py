@@ -1,5 +1,5 @@
 #!/usr/bin/env python3
-"""Checks that planning's work grows as n log n, and how often it compares keys.
+"""Checks that the work of planning and applying grows as n log n, and how often keys are compared.
 
 `stet eval --cost` counts work and not time, so the results are the same on a busy machine.
 """
@@ -18,6 +18,9 @@ fn shuffled(n: Int, seed: Int) -> List<Int> {
 }
 fn texts(numbers: [Int], prefix: Int) -> List<Text> {
   numbers.map(number => "x".repeat(prefix) + number.zero_pad(6))
+}
+fn rounds(count: Int, steps: fn(Int) -> List<Step<Int>>) -> List<Step<Int>> {
+  ids(count).flat_map(steps)
 }
 """
 
@@ -39,6 +42,25 @@ PLAN = "plan(olds, news, item => item, (_, _) => true).size catch _ { 0 }"
 PLAN_BORROWED = (
     "plan_with(olds, news, item => item[..], (_, _) => true, at => at).size catch _ { 0 }"
 )
+
+# Each has steps for a list of n items. Run in place, any of them would take quadratic work.
+LONG_PLANS = {
+    "removals": "rounds(n / 2, i => [:remove(n - 1 - 2 * i)])",
+    "inserts": "rounds(n, i => [:insert(i, i)])",
+    "reversing moves": "rounds(n - 1, i => [:move(n - 1, i)])",
+    "rotating moves": "rounds(n * 3 / 2, _ => [:move(0, n - 1)])",
+    "mixed": "rounds(n / 4, i => [:insert(0, -1), :update(0, i), :move(0, n), :remove(0)])",
+}
+
+# These shift nothing, so their work mustn't depend on n.
+UNSHIFTING_PLANS = {
+    "no steps": "List<Step<Int>>()",
+    "updates": "rounds(200, i => [:update(i, -1)])",
+    "a few edits at the end": "rounds(1, i => [:update(i, -1), :insert(n, 7), :remove(n)])",
+    "many edits at the end": "rounds(200, i => [:update(i, -1), :insert(n, 7), :remove(n)])",
+}
+
+APPLY = "apply(edit olds, news); olds.size"
 
 
 def work_of(setups, action):
@@ -67,6 +89,13 @@ def text_lists(n, prefix=0):
     ]
 
 
+def lists_with_steps(plans, n):
+    # The list has room for one more item, and `news` holds the steps.
+    return [
+        f"n = {n}; var olds = ids(n + 1); olds.pop(); news = {steps}" for steps in plans.values()
+    ]
+
+
 def n_log_n(n):
     return n * math.log2(n)
 
@@ -77,11 +106,10 @@ def is_within(what, value, low, high):
     return passed
 
 
-def check_growth(kind, lists):
-    # Over these sizes, work of n gives 0.5, n log n gives 1, n log^2 n gives 1.9 and n^2 gives 68.
-    small, large = 1 << 8, 1 << 15
-    small_work, large_work = work_of(lists(small), PLAN), work_of(lists(large), PLAN)
-    for name, less, more in zip(ARRANGEMENTS, small_work, large_work):
+def check_growth(kind, lists, names=ARRANGEMENTS, action=PLAN, small=1 << 8, large=1 << 15):
+    # By default, work of n gives 0.5, n log n gives 1, n log^2 n gives 1.9 and n^2 gives 68.
+    small_work, large_work = work_of(lists(small), action), work_of(lists(large), action)
+    for name, less, more in zip(names, small_work, large_work):
         growth = (more / n_log_n(large)) / (less / n_log_n(small))
         yield is_within(f"growth of work per n log n, {kind}, {name}", growth, 0, 1.2)
 
@@ -103,9 +131,27 @@ def check_comparisons():
         yield is_within(f"comparisons per item, {name}", work / one / n, 1, 2 * math.log2(n) + 6)
 
 
+def check_applying():
+    # A list of a few hundred items is edited in place, which is cheaper still, and so isn't a fair
+    # start. Over these sizes, work of n^2 gives 12.
+    return check_growth(
+        "applying", lambda n: lists_with_steps(LONG_PLANS, n), LONG_PLANS, APPLY, 1 << 13, 1 << 17
+    )
+
+
+def check_unshifting():
+    small_work, large_work = (
+        work_of(lists_with_steps(UNSHIFTING_PLANS, n), APPLY) for n in (1 << 8, 1 << 15)
+    )
+    for name, less, more in zip(UNSHIFTING_PLANS, small_work, large_work):
+        yield is_within(f"growth of work, applying, {name}", more / less, 0, 1)
+
+
 results = [
     *check_growth("numbers", number_lists),
     *check_growth("texts", text_lists),
     *check_comparisons(),
+    *check_applying(),
+    *check_unshifting(),
 ]
 sys.exit(0 if all(results) else 1)
