@@ -1,6 +1,7 @@
 #!/bin/sh
-# Proves a separate program that says `must not panic`, which covers this package's code too. It has
-# no `claim never panics`, since that would let the prover look deeper than the `must` line does.
+# Proves a separate program that says `must not panic` and `must terminate`, which cover this
+# package's code too. It has no `claim never panics`, since that would let the prover look deeper
+# than the `must` line does.
 # It reaches all that the package offers, with numbers, texts, floats and borrowing tuples as keys.
 # That takes minutes, so run it by hand, from the project's top, after you change the package.
 set -eu
@@ -15,6 +16,7 @@ stet add "$package" lists/reconcile
 
 cat > src/main.stet <<'END'
 must not panic
+must terminate
 
 import lists/reconcile { BadIndex, BadKey }
 
