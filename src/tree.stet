@@ -92,7 +92,6 @@ pub fn Tree.append_to(take self, edit list: List<T>) {
     invariant identical(list + joined(waiting), old list + (old self).items())
     decreases waiting.sum(node => node_count(node))
 
-    proof split_around(waiting, 0)
     match waiting.remove(0) {
       :leaf(items) => list.append(items)
       :branch(branch) => waiting.replace_range(0, 0, take branch.children)
@@ -112,6 +111,8 @@ fn Tree.seek(edit self, at: Size) -> Size {
   var node = @take_root(), offset = at
   loop {
     invariant identical(before(@path) + contents(node) + after(@path), (old self).items())
+
+    // `offset` is the same place as `at`, counted from this node's start.
     invariant before(@path).size + offset == at
     invariant offset < node.size() or (offset == node.size() and at == size)
     decreases node_count(node)
@@ -161,13 +162,13 @@ fn Branch.locate(self, at: Size) -> (Size, Size) {
 
   var slot: Size = 0, offset = at
   while slot < @children.size - 1 and offset >= @children[slot].size() {
+    // The children before `slot` hold the items that have been passed.
     invariant slot < @children.size and joined(@children[..slot]).size + offset == at
 
     offset -= @children[slot].size()
     slot += 1
   }
 
-  proof split_around(@children, slot)
   (slot, offset)
 }
 
@@ -225,13 +226,10 @@ fn Branch.halves(take self) -> (Branch<T>, Branch<T>) {
   claim never panics
 
   (front, back) = halve(take @children)
-  prove identical(front + back, old @children)
-  proof join(front, back)
   var size: Size = 0
   for done, child in front {
     invariant size == joined(front[..done]).size
 
-    proof split_around(front, done)
     size += child.size()
   }
 
@@ -295,18 +293,10 @@ spec fn node_count<T>(node: Node<T>) -> Int {
   }
 }
 
-proof fn join<T>(front: [Node<T>], back: [Node<T>]) {
-  claim identical(joined(front + back), joined(front) + joined(back))
-}
-
 proof fn split_around<T>(nodes: [Node<T>], slot: Int) {
   require 0 <= slot < nodes.size
   claim identical(
     joined(nodes),
     joined(nodes[..slot]) + contents(nodes[slot]) + joined(nodes[slot + 1..]),
   )
-
-  prove identical(nodes, nodes[..slot] + [nodes[slot]] + nodes[slot + 1..])
-
-  join(nodes[..slot] + [nodes[slot]], nodes[slot + 1..])
 }
