@@ -6,6 +6,7 @@ import ./src/applying
 import ./src/contents
 import ./src/matching { are_sources, are_usable, is_reported }
 import ./src/model { all_fit, applied, counts, histories, is_first_misfit, origins }
+import ./src/recording
 import ./src/script
 
 // One edit to a list. Each index refers to the list as it stands when the step runs.
@@ -28,6 +29,17 @@ pub data BadIndex { step: Size, size: Size }
 BadIndex is Shown {
   fn text(self) -> Text { "step {@step} has an index outside a list of size {@size}" }
 }
+
+// A plan's edits, which name items by key, so that they can be fitted to a list that has changed.
+pub data Patch<T, K> { removed: List<T>, updated: List<Update<T>>, placed: List<Placement<T, K>> }
+
+pub data Update<T> { was: T, becomes: T }
+
+// An item that a patch inserts, or the key of one that it moves, and where it goes.
+pub type Placement<T, K> = insert(T, Place<K>) | move(K, Place<K>)
+
+// The front of the list, or straight after the item with this key.
+pub type Place<K> = front | after(K)
 
 // Returns the steps that turn `old_items` into `new_items`, with as few moves as possible.
 //
@@ -144,6 +156,16 @@ pub fn apply<T>(edit list: List<T>, take steps: List<Step<T>>) fails BadIndex {
 
   checked = applying.check_indexes(list, steps)
   applying.run(edit list, checked)
+}
+
+// Records the edits that `plan` would make, and refuses the lists that it would.
+pub fn make_patch<T: Copy, K: Ordered + Copy + Owned>(
+  old_items: [T],
+  new_items: [T],
+  key: fn(T) -> K,
+  has_changed: fn(T, T) -> Bool,
+) -> Patch<T, K> fails BadKey {
+  recording.record(old_items, new_items, key, has_changed)
 }
 
 // Whether the steps end with each shared item in its new place, without having removed it, and with

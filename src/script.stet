@@ -110,7 +110,7 @@ pub fn write<P>(
 }
 
 // For each old position, whether its item is in the new list.
-fn mark_kept(pairing: Pairing) -> List<Bool> {
+pub fn mark_kept(pairing: Pairing) -> List<Bool> {
   claim result.size == pairing.old_size
   claim every position, is_kept in result {
     is_kept == pairing.sources.any(source => source == position)
