@@ -68,7 +68,7 @@ pub fn pair_keys<K: Ordered>(old_keys: [K], new_keys: [K]) -> Pairing fails BadK
 }
 
 // Returns the keys' positions, from the least key's to the greatest's.
-fn key_order<K: Ordered>(keys: [K], side: Side) -> List<Size> fails BadKey {
+pub fn key_order<K: Ordered>(keys: [K], side: Side) -> List<Size> fails BadKey {
   claim succeeds == are_usable(keys)
   claim if fails bad_key { is_first_bad_key(keys, side, bad_key) }
   claim if succeeds {
