@@ -4,6 +4,8 @@ pub module
 
 import ./src/applying
 import ./src/contents
+import ./src/damage
+import ./src/fitting
 import ./src/matching { are_sources, are_usable, is_reported }
 import ./src/model { all_fit, applied, counts, histories, is_first_misfit, origins }
 import ./src/recording
@@ -40,6 +42,32 @@ pub type Placement<T, K> = insert(T, Place<K>) | move(K, Place<K>)
 
 // The front of the list, or straight after the item with this key.
 pub type Place<K> = front | after(K)
+
+// Why a patch fits no list: `:unordered_key`, `:edited_twice`, `:changed_key`, `:shared_place`,
+// `:after_removed` or `:ring`.
+pub type Damage = damage.Damage
+
+// The edits of a patch that don't fit a list, in key order.
+pub data Clashes<K> { all: List<Clash<K>> }
+
+// `key` is the edited item's.
+pub data Clash<K> { key: K, reason: Reason }
+
+pub table Reason | description: Str {
+  changed        | "has changed"   // The list's item isn't as the patch expects.
+  gone           | "is gone"       // The list doesn't have an item that's updated or moved.
+  no_place       | "has no place"  // The item that it follows is neither in the list nor inserted.
+}
+
+Clashes<K: Shown> is Shown {
+  fn text(self) -> Text {
+    "the patch clashes with the list: " + @all.map(clash => "{clash}").join(", ")
+  }
+}
+
+Clash<K: Shown> is Shown {
+  fn text(self) -> Text { "item {@key} {@reason.description}" }
+}
 
 // Returns the steps that turn `old_items` into `new_items`, with as few moves as possible.
 //
@@ -166,6 +194,19 @@ pub fn make_patch<T: Copy, K: Ordered + Copy + Owned>(
   has_changed: fn(T, T) -> Bool,
 ) -> Patch<T, K> fails BadKey {
   recording.record(old_items, new_items, key, has_changed)
+}
+
+// Returns the steps that make a patch's edits to `items`, which needn't be the list that the patch
+// was made from. An edit that has been made already needs no step.
+//
+// A damaged patch is reported before a bad key in the list, and that before any clashes.
+pub fn fit_patch<T: Copy, K: Ordered + Copy + Owned>(
+  items: [T],
+  patch: Patch<T, K>,
+  key: fn(T) -> K,
+  has_changed: fn(T, T) -> Bool,
+) -> List<Step<T>> fails Damage | BadKey | Clashes<K> {
+  plan(items, fitting.patched(items, patch, key, has_changed), key, has_changed)
 }
 
 // Whether the steps end with each shared item in its new place, without having removed it, and with
