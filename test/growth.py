@@ -1,5 +1,5 @@
 #!/usr/bin/env python3
-"""Checks that the work of planning and applying grows as n log n, and how often keys are compared.
+"""Checks that the work of each call grows as n log n, and how often keys are compared.
 
 `stet eval --cost` counts work and not time, so the results are the same on a busy machine.
 """
@@ -61,6 +61,13 @@ UNSHIFTING_PLANS = {
 }
 
 APPLY = "apply(edit olds, news); olds.size"
+
+# The patch updates every shared item, since the new one is the old one plus a half.
+PATCH = (
+    "{ was = olds.map(id => F64(id)); wanted = news.map(id => F64(id) + 0.5); "
+    "patch = make_patch(was, wanted, item => item.floor(), (a, b) => a != b); "
+    "fit_patch(was, patch, item => item.floor(), (a, b) => a != b).size } catch BadKey(_) { 0 }"
+)
 
 
 def work_of(setups, action):
@@ -153,5 +160,6 @@ results = [
     *check_comparisons(),
     *check_applying(),
     *check_unshifting(),
+    *check_growth("making and fitting a patch", number_lists, action=PATCH),
 ]
 sys.exit(0 if all(results) else 1)
