@@ -72,7 +72,7 @@ pub fn place_of<T, K: Copy + Owned>(placement: Placement<T, K>) -> Place<K> {
 
 fn has_nan<V: Equal>(values: [V]) -> Bool { values.any(value => value != value) }
 
-fn listed_once<K: Ordered + Owned>(take keys: List<K>) -> KeyList<K> fails Damage {
+fn listed_once<K: Ordered + Copy + Owned>(take keys: List<K>) -> KeyList<K> fails Damage {
   KeyList.new(keys, :new_list) catch _ { fail :edited_twice }
 }
 

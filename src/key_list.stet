@@ -5,16 +5,19 @@ import ./matching { BadKey, Side }
 pub type KeyList<K: Ordered> {
   pub readonly keys: List<K>,
   order: List<Size>,  // The keys' positions, from the least key's to the greatest's.
+  sorted: List<K>,    // The keys in that order, so that a search has fewer cache misses.
 }
 
-pub fn KeyList.new(take keys: List<K>, side: Side) -> KeyList<K> fails BadKey {
+pub fn KeyList.new<K: Ordered + Copy + Owned>(take keys: List<K>, side: Side) -> KeyList<K>
+    fails BadKey {
   order = matching.key_order(keys, side)
-  KeyList { keys, order }
+  sorted = order.map(at => keys[at])
+  KeyList { keys, order, sorted }
 }
 
 pub fn KeyList.find(self, key: K) -> Size? {
-  at = try @order.get(@order.partition_point(other => @keys[other] < key))
-  if @keys[at] == key { at } else { none }
+  rank = @sorted.partition_point(other => other < key)
+  if rank < @sorted.size and @sorted[rank] == key { @order[rank] } else { none }
 }
 
 pub fn KeyList.has(self, key: K) -> Bool { @find(key) is not none }
