@@ -3,7 +3,7 @@
 // A generic function is proved for the types and closures that it's given. These calls give it
 // integers, texts and floats as keys, and a table that can stand for any test of whether an item
 // changed.
-import ./reconcile { Step, apply, plan, plan_with }
+import ./reconcile { Patch, Step, apply, fit_patch, make_patch, plan, plan_with }
 
 pub data Item<K> { key: K, contents: Int }
 
@@ -71,4 +71,85 @@ pub fn plan_and_apply(edit list: List<Item<Int>>, wanted: [Item<Int>]) {
 
   steps = plan(list, wanted, item => item.key, (a, b) => a.contents != b.contents)
   apply(edit list, steps)
+}
+
+pub fn make_by_number(
+  old_items: [Item<Int>],
+  new_items: [Item<Int>],
+  changes: Set<(Int, Int)>,
+) -> Patch<Item<Int>, Int> {
+  claim never panics
+  claim terminates
+
+  make_patch(
+    old_items,
+    new_items,
+    item => item.key,
+    (a, b) => changes.has((a.contents, b.contents)),
+  )
+}
+
+pub fn fit_by_number(
+  items: [Item<Int>],
+  patch: Patch<Item<Int>, Int>,
+  changes: Set<(Int, Int)>,
+) -> List<Step<Item<Int>>> {
+  claim never panics
+  claim terminates
+
+  fit_patch(items, patch, item => item.key, (a, b) => changes.has((a.contents, b.contents)))
+}
+
+pub fn make_by_text(
+  old_items: [Item<Text>],
+  new_items: [Item<Text>],
+  changes: Set<(Int, Int)>,
+) -> Patch<Item<Text>, Text> {
+  claim never panics
+  claim terminates
+
+  make_patch(
+    old_items,
+    new_items,
+    item => item.key,
+    (a, b) => changes.has((a.contents, b.contents)),
+  )
+}
+
+pub fn fit_by_text(
+  items: [Item<Text>],
+  patch: Patch<Item<Text>, Text>,
+  changes: Set<(Int, Int)>,
+) -> List<Step<Item<Text>>> {
+  claim never panics
+  claim terminates
+
+  fit_patch(items, patch, item => item.key, (a, b) => changes.has((a.contents, b.contents)))
+}
+
+pub fn make_by_float(
+  old_items: [Item<F64>],
+  new_items: [Item<F64>],
+  changes: Set<(Int, Int)>,
+) -> Patch<Item<F64>, F64> {
+  claim never panics
+  claim terminates
+
+  make_patch(
+    old_items,
+    new_items,
+    item => item.key,
+    (a, b) => changes.has((a.contents, b.contents)),
+  )
+}
+
+pub fn fit_by_float(
+  items: [Item<F64>],
+  patch: Patch<Item<F64>, F64>,
+  changes: Set<(Int, Int)>,
+) -> List<Step<Item<F64>>> {
+  claim never panics
+  claim terminates
+
+  fit_patch(items, patch, item => item.key, (a, b) => changes.has((a.contents, b.contents)))
 }

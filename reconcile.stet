@@ -6,8 +6,9 @@ import ./src/applying
 import ./src/contents
 import ./src/damage
 import ./src/fitting
-import ./src/matching { are_sources, are_usable, is_reported }
+import ./src/matching { are_sources, are_usable, is_first_bad_key, is_reported }
 import ./src/model { all_fit, applied, counts, histories, is_first_misfit, origins }
+import ./src/patch_model { are_clashes, has_no_clash, is_patched, is_undamaged }
 import ./src/recording
 import ./src/script
 
@@ -206,7 +207,37 @@ pub fn fit_patch<T: Copy, K: Ordered + Copy + Owned>(
   key: fn(T) -> K,
   has_changed: fn(T, T) -> Bool,
 ) -> List<Step<T>> fails Damage | BadKey | Clashes<K> {
-  plan(items, fitting.patched(items, patch, key, has_changed), key, has_changed)
+  spec keys = items.map(key)
+  spec is_intact = is_undamaged(patch, key)
+
+  // It fails exactly when one of the three refusals holds, and reports the first.
+  claim succeeds
+    == (is_intact and are_usable(keys) and has_no_clash(items, patch, key, has_changed))
+  claim if fails Damage(_) { not is_intact }
+  claim if fails BadKey(bad_key) { is_intact and is_first_bad_key(keys, :old_list, bad_key) }
+  claim if fails Clashes(clashes) {
+    is_intact and are_usable(keys) and are_clashes(items, patch, key, has_changed, clashes.all)
+  }
+
+  // The steps fit the list, and have the patch's effect.
+  claim if succeeds { all_fit(items.size, result) }
+  claim if succeeds {
+    is_patched(items, patch, key, has_changed, applied(items, result))
+  }
+
+  // As in a plan, shared items are kept, with the fewest moves, and no step is wasted.
+  claim if succeeds {
+    spec list = applied(items, result)
+
+    keeps_shared(keys, list.map(key), result)
+      and has_fewest_moves(keys, list.map(key), result)
+      and wastes_no_step(items, list, key, has_changed, result)
+  }
+
+  wanted = fitting.patched(items, patch, key, has_changed)
+  steps = plan(items, wanted, key, has_changed)
+  prove identical(applied(items, steps), wanted)
+  steps
 }
 
 // Whether the steps end with each shared item in its new place, without having removed it, and with

@@ -1,6 +1,8 @@
 // Checks that a patch makes sense by itself, since it may have been altered on its way.
 import ../reconcile { Patch, Place, Placement }
 import ./key_list { KeyList }
+import ./matching { are_usable }
+import ./patch_model { has_no_ring, is_undamaged, key_in, place_in }
 import ./placing
 
 pub table Damage | description: Str {
@@ -23,48 +25,49 @@ pub type Edits<K: Ordered> {
   pub readonly placed: KeyList<K>,
   pub readonly places: List<Place<K>>,
 }
+  claim @places.size == @placed.keys.size and are_usable(@places)
+  claim every place in @places {
+    if place is :after(leader) { not @removed.keys.has(leader) }
+  }
+  claim has_no_ring(@placed.keys, @places)
 
 pub fn check<T, K: Ordered + Copy + Owned>(patch: Patch<T, K>, key: fn(T) -> K) -> Edits<K>
     fails Damage {
-  removed = patch.removed.map(key)
-  updated = patch.updated.map(update => key(update.was))
-  updated_to = patch.updated.map(update => key(update.becomes))
-  placed = patch.placed.map(placement => placed_key(placement, key))
+  claim succeeds == is_undamaged(patch, key)
+  claim if succeeds { are_edits(patch, key, result) }
+
+  removed_keys = patch.removed.map(key)
+  keys_before = patch.updated.map(update => key(update.was))
+  keys_after = patch.updated.map(update => key(update.becomes))
+  placed_keys = patch.placed.map(placement => placed_key(placement, key))
   places = patch.placed.map(placement => place_of(placement))
-  if has_nan(removed)
-      or has_nan(updated)
-      or has_nan(updated_to)
-      or has_nan(placed)
+  if has_nan(removed_keys)
+      or has_nan(keys_before)
+      or has_nan(keys_after)
+      or has_nan(placed_keys)
       or has_nan(places) {
     fail :unordered_key
   }
 
-  edits = Edits {
-    removed: listed_once(removed),
-    updated: listed_once(updated),
-    placed: listed_once(placed),
-    places,
-  }
-
-  if mixes_edits(edits, patch.placed) { fail :edited_twice }
-  if edits.updated.keys != updated_to { fail :changed_key }
-  if shares_place(edits.places) { fail :shared_place }
-  if edits.places.any(place => place is :after(leader) and edits.removed.has(leader)) {
-    fail :after_removed
-  }
-
-  if placing.arrange(edits.placed, edits.places) is none { fail :ring }
-  edits
+  removed = listed_once(removed_keys)
+  updated = listed_once(keys_before)
+  placed = listed_once(placed_keys)
+  if mixes_edits(removed, updated, placed, patch.placed) { fail :edited_twice }
+  if updated.keys != keys_after { fail :changed_key }
+  if shares_place(places) { fail :shared_place }
+  if places.any(place => place is :after(leader) and removed.has(leader)) { fail :after_removed }
+  if placing.arrange(placed, places) is none { fail :ring }
+  Edits { removed, updated, placed, places }
 }
 
-pub fn placed_key<T, K: Copy + Owned>(placement: Placement<T, K>, key: fn(T) -> K) -> K {
+fn placed_key<T, K: Copy + Owned>(placement: Placement<T, K>, key: fn(T) -> K) -> K {
   match placement {
     :insert(item, _) => key(item)
     :move(moved, _) => moved
   }
 }
 
-pub fn place_of<T, K: Copy + Owned>(placement: Placement<T, K>) -> Place<K> {
+fn place_of<T, K: Copy + Owned>(placement: Placement<T, K>) -> Place<K> {
   match placement {
     :insert(_, place) | :move(_, place) => place
   }
@@ -77,15 +80,27 @@ fn listed_once<K: Ordered + Copy + Owned>(take keys: List<K>) -> KeyList<K> fail
 }
 
 // Whether a key has two kinds of edit, other than a move and an update.
-fn mixes_edits<T, K: Ordered>(edits: Edits<K>, placements: [Placement<T, K>]) -> Bool {
-  edits.removed.keys.any(key => edits.updated.has(key) or edits.placed.has(key))
-    or edits.updated.keys.any(key => {
-      edits.placed.find(key) is some(at) and placements[at] is :insert(_, _)
-    })
+fn mixes_edits<T, K: Ordered>(
+  removed: KeyList<K>,
+  updated: KeyList<K>,
+  placed: KeyList<K>,
+  placements: [Placement<T, K>],
+) -> Bool {
+  removed.keys.any(key => updated.has(key) or placed.has(key))
+    or updated.keys.any(key => placed.find(key) is some(at) and placements[at] is :insert(_, _))
 }
 
 fn shares_place<K: Ordered + Copy + Owned>(places: [Place<K>]) -> Bool {
+  claim if every place in places { place == place } { result == not are_usable(places) }
+
   leaders = places.filter_map(place => if place is :after(leader) { some(leader) } else { none })
   _ = KeyList.new(leaders, :new_list) catch _ { return true }
   places.count(place => place is :front) > 1
+}
+
+pub spec fn are_edits<T, K: Ordered>(patch: Patch<T, K>, key: fn(T) -> K, edits: Edits<K>) -> Bool {
+  identical(edits.removed.keys, patch.removed.map(key))
+    and identical(edits.updated.keys, patch.updated.map(update => key(update.was)))
+    and identical(edits.placed.keys, patch.placed.map(placement => key_in(placement, key)))
+    and identical(edits.places, patch.placed.map(placement => place_in(placement)))
 }

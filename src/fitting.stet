@@ -1,8 +1,12 @@
 // Works out the list that a patch makes of another, or why it can't.
 import ../reconcile { Clash, Clashes, Patch, Reason }
-import ./damage { Damage, Edits }
+import ./damage { Damage, Edits, are_edits }
 import ./key_list { KeyList }
-import ./matching { BadKey }
+import ./matching { BadKey, are_usable, is_first_bad_key }
+import ./patch_model {
+  are_clashes, are_patched_keys, clash_for, has_no_clash, is_patched, is_patched_item, is_ring,
+  is_undamaged, precedes,
+}
 import ./placing
 
 pub fn patched<T: Copy, K: Ordered + Copy + Owned>(
@@ -11,24 +15,133 @@ pub fn patched<T: Copy, K: Ordered + Copy + Owned>(
   key: fn(T) -> K,
   has_changed: fn(T, T) -> Bool,
 ) -> List<T> fails Damage | BadKey | Clashes<K> {
+  spec is_intact = is_undamaged(patch, key)
+  spec is_usable = are_usable(items.map(key))
+
+  claim succeeds == (is_intact and is_usable and has_no_clash(items, patch, key, has_changed))
+  claim if fails Damage(_) { not is_intact }
+  claim if fails BadKey(bad_key) {
+    is_intact and not is_usable and is_first_bad_key(items.map(key), :old_list, bad_key)
+  }
+
+  claim if fails Clashes(clashes) {
+    is_intact and is_usable and are_clashes(items, patch, key, has_changed, clashes.all)
+  }
+
+  claim if succeeds { is_patched(items, patch, key, has_changed, result) }
+
   edits = damage.check(patch, key)
   found = KeyList.new(items.map(key), :old_list)
-  clashes = edited_keys(edits).filter_map(edited => {
-    reason = try find_clash(items, found, patch, edits, has_changed, edited)
-    some(Clash { key: edited, reason })
-  })
+  prove every id: K {
+    find_clash(items, found, patch, edits, has_changed, id)
+      == clash_for(items, patch, key, has_changed, id)
+  }
 
+  clashes = clashes_among(
+    edited_keys(edits),
+    edited => find_clash(items, found, patch, edits, has_changed, edited),
+  )
+  prove are_clashes(items, patch, key, has_changed, clashes)
   if not clashes.is_empty() { fail Clashes { all: clashes } }
 
-  unplaced = found.keys.filter(kept => not edits.removed.has(kept) and not edits.placed.has(kept))
-  new_keys = placing.arrange(KeyList.new(edits.placed.keys + unplaced, :new_list), edits.places)
-    else panic("an undamaged patch's places can all be met")
+  prove every id in edits.placed.keys { clash_for(items, patch, key, has_changed, id) is none }
+  prove every entry, id in edits.placed.keys {
+    found.keys.has(id) or patch.placed[entry] is :insert(_, _)
+  }
 
-  new_keys.map(wanted => patched_item(items, found, patch, edits, has_changed, wanted))
+  prove every entry, id in edits.placed.keys {
+    clash_for(items, patch, key, has_changed, id) is none
+      and if edits.places[entry] is :after(leader) {
+        found.keys.has(leader) or edits.placed.keys.has(leader)
+      }
+  }
+
+  prove has_leaders(found, edits)
+  new_keys = patched_keys(found, edits)
+  prove every id in new_keys {
+    found.keys.has(id)
+      or (edits.placed.find(id) is some(entry) and patch.placed[entry] is :insert(_, _))
+  }
+
+  var list = List<T>()
+  for done, wanted in new_keys {
+    invariant list.size == done and every at, item in list {
+      key(item) == new_keys[at] and is_patched_item(items, patch, key, has_changed, item)
+    }
+
+    list.push(patched_item(items, found, patch, edits, has_changed, wanted))
+  }
+
+  list
+}
+
+// The keys of the new list, in order.
+fn patched_keys<K: Ordered + Copy + Owned>(found: KeyList<K>, edits: Edits<K>) -> List<K> {
+  claim if has_leaders(found, edits) {
+    are_patched_keys(found.keys, edits.removed.keys, edits.placed.keys, edits.places, result)
+  }
+
+  claim never panics
+
+  unplaced = found.keys.filter(kept => not edits.removed.has(kept) and not edits.placed.has(kept))
+  prove every j in 0..unplaced.size {
+    every i in 0..j { precedes(found.keys, unplaced[i], unplaced[j]) }
+  }
+
+  list = KeyList.new(edits.placed.keys + unplaced, :new_list) catch _ {
+    panic("no key is both placed and unplaced")
+  }
+
+  prove every marks: List<Bool> {
+    if is_ring(list.keys, edits.places, marks) { is_ring(edits.placed.keys, edits.places, marks) }
+  }
+
+  placing.arrange(list, edits.places) else panic("an undamaged patch's places can all be met")
+}
+
+// Whether each key that another is placed after is in the list, or is placed itself.
+spec fn has_leaders<K: Ordered>(found: KeyList<K>, edits: Edits<K>) -> Bool {
+  every place in edits.places {
+    if place is :after(leader) { found.keys.has(leader) or edits.placed.keys.has(leader) }
+  }
+}
+
+fn clashes_among<K: Ordered + Copy + Owned>(
+  keys: [K],
+  reason_for: fn(K) -> Reason?,
+) -> List<Clash<K>> {
+  claim if keys.sorted((a, b) => a <= b) { result.sorted((a, b) => a.key <= b.key) }
+  claim every clash in result { reason_for(clash.key) == clash.reason }
+  claim every key in keys {
+    reason_for(key) is none or any clash in result { identical(clash.key, key) }
+  }
+
+  var clashes = List<Clash<K>>()
+  for done, key in keys {
+    invariant every clash in clashes {
+      reason_for(clash.key) == clash.reason and any at in 0..done { identical(clash.key, keys[at]) }
+    }
+
+    invariant if keys.sorted((a, b) => a <= b) { clashes.sorted((a, b) => a.key <= b.key) }
+    invariant every at in 0..done {
+      reason_for(keys[at]) is none or any clash in clashes { identical(clash.key, keys[at]) }
+    }
+
+    if reason_for(key) is some(reason) { clashes.push(Clash { key, reason }) }
+  }
+
+  clashes
 }
 
 // Each key that the patch edits, once, from the least to the greatest.
 fn edited_keys<K: Ordered + Copy + Owned>(edits: Edits<K>) -> List<K> {
+  claim result.sorted((a, b) => a <= b)
+  claim every key: K {
+    if edits.removed.keys.has(key) or edits.updated.keys.has(key) or edits.placed.keys.has(key) {
+      result.has(key)
+    }
+  }
+
   var keys = edits.removed.keys + edits.updated.keys + edits.placed.keys
   keys.sort_with((a, b) => a < b)
   keys.dedup()

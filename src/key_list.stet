@@ -1,5 +1,5 @@
 // Finds keys by binary search, since they can only be compared.
-import ./matching { BadKey, Side }
+import ./matching { BadKey, Side, are_usable, is_first_bad_key }
 
 // A list of keys, with no duplicate and no NaN.
 pub type KeyList<K: Ordered> {
@@ -7,17 +7,32 @@ pub type KeyList<K: Ordered> {
   order: List<Size>,  // The keys' positions, from the least key's to the greatest's.
   sorted: List<K>,    // The keys in that order, so that a search has fewer cache misses.
 }
+  claim are_usable(@keys) and @order.size == @keys.size and @sorted.size == @keys.size
+  claim every rank, at in @order { at < @keys.size and identical(@sorted[rank], @keys[at]) }
+  claim every at in 0..@keys.size { @order.has(at) }
+  claim @sorted.sorted((a, b) => a <= b)
 
 pub fn KeyList.new<K: Ordered + Copy + Owned>(take keys: List<K>, side: Side) -> KeyList<K>
     fails BadKey {
+  claim succeeds == are_usable(old keys)
+  claim if fails bad_key { is_first_bad_key(old keys, side, bad_key) }
+  claim if succeeds { identical(result.keys, old keys) }
+
   order = matching.key_order(keys, side)
   sorted = order.map(at => keys[at])
   KeyList { keys, order, sorted }
 }
 
 pub fn KeyList.find(self, key: K) -> Size? {
+  claim if result is some(at) { at < @keys.size and @keys[at] == key }
+  claim every at, other in @keys { other != key or result == at }
+
   rank = @sorted.partition_point(other => other < key)
   if rank < @sorted.size and @sorted[rank] == key { @order[rank] } else { none }
 }
 
-pub fn KeyList.has(self, key: K) -> Bool { @find(key) is not none }
+pub fn KeyList.has(self, key: K) -> Bool {
+  claim result == @keys.has(key)
+
+  @find(key) is not none
+}

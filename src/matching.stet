@@ -110,7 +110,7 @@ pub spec fn is_reported<K: Ordered>(old_keys: [K], new_keys: [K], bad_key: BadKe
 }
 
 // The first NaN comes before any duplicate.
-spec fn is_first_bad_key<K: Ordered>(keys: [K], side: Side, bad_key: BadKey) -> Bool {
+pub spec fn is_first_bad_key<K: Ordered>(keys: [K], side: Side, bad_key: BadKey) -> Bool {
   match bad_key {
     :unordered(its_side, at) => its_side == side and keys.find_where(key => key != key) == at
     :duplicate(its_side, first, second) =>
