@@ -4,7 +4,9 @@ test "the speaker ends up with the player's playlist" {
   var stdout = FakeStdout.new()
   code = with Console = edit stdout, Log = FakeLog.new() { main() }
   expect code == 0
-  expect stdout.out.utf8_lossy().ends_with("The speaker has: Dusk, Night (live), Stars, Dawn\n")
+  printed = stdout.out.utf8_lossy()
+  expect printed.lines()[2] == "The speaker has: Dusk, Night (live), Stars, Dawn"
+  expect printed.ends_with("The speaker has: Rain, Night (live), Stars, Dawn\n")
 }
 
 test "a message with a bad index leaves the playlist alone" {

@@ -2,7 +2,7 @@
 # Proves a separate program that says `must not panic` and `must terminate`, which cover this
 # package's code too. It has no `claim never panics`, since that would let the prover look deeper
 # than the `must` line does.
-# It reaches all that the package offers, with numbers, texts, floats and borrowing tuples as keys.
+# It reaches all that the package offers, with numbers, texts, floats and tuples as keys.
 # That takes minutes, so run it by hand, from the project's top, after you change the package.
 set -eu
 
@@ -30,6 +30,29 @@ fn sync<K: Ordered + Copy + Owned>(take key: K) {
   reconcile.apply(edit items, steps)
 }
 
+fn patch<K: Ordered + Copy + Owned + Shown>(take key: K) {
+  var items = List<Item<K>>()
+  wanted = [Item { key, title: "Dawn" }]
+  {
+    made = reconcile.make_patch(items, wanted, item => item.key, (a, b) => a.title != b.title)
+    steps = reconcile.fit_patch(items, made, item => item.key, (a, b) => a.title != b.title)
+    reconcile.apply(edit items, steps)
+  } catch e { Console.print("{e}") }
+}
+
+// The claims that call `key` or `has_changed` don't cover these closures, which have effects.
+fn patch_with_log(ids: [Int]) {
+  {
+    made = reconcile.make_patch(ids, [2, 3], id => logged(id), (a, b) => logged(a) != b)
+    _ = reconcile.fit_patch(ids, made, id => logged(id), (a, b) => logged(a) != b)
+  } catch e { Console.print("{e}") }
+}
+
+fn logged(id: Int) -> Int {
+  Log.line("looking at {id}")
+  id
+}
+
 fn show(old_labels: [Text], new_labels: [Text]) {
   var widgets = old_labels.map(label => Widget { label })
   steps = reconcile.plan_with(
@@ -44,6 +67,11 @@ fn show(old_labels: [Text], new_labels: [Text]) {
 }
 
 fn main() {
+  patch_with_log([1, 2])
+  patch<Int>(1)
+  patch<Text>("a")
+  patch<F64>(1.5)
+  patch<(Int, Text)>((1, "a"))
   {
     sync<Int>(1)
     sync<Text>("a")

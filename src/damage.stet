@@ -35,6 +35,7 @@ pub fn check<T, K: Ordered + Copy + Owned>(patch: Patch<T, K>, key: fn(T) -> K) 
     fails Damage {
   claim succeeds == is_undamaged(patch, key)
   claim if succeeds { are_edits(patch, key, result) }
+  claim if succeeds { has_sizes_of(patch, result) }
 
   removed_keys = patch.removed.map(key)
   keys_before = patch.updated.map(update => key(update.was))
@@ -86,6 +87,8 @@ fn mixes_edits<T, K: Ordered>(
   placed: KeyList<K>,
   placements: [Placement<T, K>],
 ) -> Bool {
+  require placed.keys.size == placements.size
+
   removed.keys.any(key => updated.has(key) or placed.has(key))
     or updated.keys.any(key => placed.find(key) is some(at) and placements[at] is :insert(_, _))
 }
@@ -103,4 +106,10 @@ pub spec fn are_edits<T, K: Ordered>(patch: Patch<T, K>, key: fn(T) -> K, edits:
     and identical(edits.updated.keys, patch.updated.map(update => key(update.was)))
     and identical(edits.placed.keys, patch.placed.map(placement => key_in(placement, key)))
     and identical(edits.places, patch.placed.map(placement => place_in(placement)))
+}
+
+pub spec fn has_sizes_of<T, K: Ordered>(patch: Patch<T, K>, edits: Edits<K>) -> Bool {
+  edits.removed.keys.size == patch.removed.size
+    and edits.updated.keys.size == patch.updated.size
+    and edits.placed.keys.size == patch.placed.size
 }

@@ -1,6 +1,9 @@
 // Works out the list that a patch makes of another, or why it can't.
+//
+// A claim that calls `key` or `has_changed` says nothing if those have effects, such as logging.
+// So the facts that rule out panics are in claims of their own, which call neither.
 import ../reconcile { Clash, Clashes, Patch, Reason }
-import ./damage { Damage, Edits, are_edits }
+import ./damage { Damage, Edits, are_edits, has_sizes_of }
 import ./key_list { KeyList }
 import ./matching { BadKey, are_usable, is_first_bad_key }
 import ./patch_model {
@@ -8,6 +11,15 @@ import ./patch_model {
   is_undamaged, precedes,
 }
 import ./placing
+
+// A list and a patch whose keys have been checked.
+type Fitting<T, K: Ordered> {
+  items: [T],
+  found: KeyList<K>,
+  patch: read Patch<T, K>,
+  edits: Edits<K>,
+}
+  claim @found.keys.size == @items.size and has_sizes_of(@patch, @edits)
 
 pub fn patched<T: Copy, K: Ordered + Copy + Owned>(
   items: [T],
@@ -31,37 +43,18 @@ pub fn patched<T: Copy, K: Ordered + Copy + Owned>(
   claim if succeeds { is_patched(items, patch, key, has_changed, result) }
 
   edits = damage.check(patch, key)
-  found = KeyList.new(items.map(key), :old_list)
+  fitting = Fitting { items, found: KeyList.new(items.map(key), :old_list), patch, edits }
   prove every id: K {
-    find_clash(items, found, patch, edits, has_changed, id)
-      == clash_for(items, patch, key, has_changed, id)
+    fitting.clash(has_changed, id) == clash_for(items, patch, key, has_changed, id)
   }
 
-  clashes = clashes_among(
-    edited_keys(edits),
-    edited => find_clash(items, found, patch, edits, has_changed, edited),
-  )
+  clashes = fitting.clashes(has_changed)
   prove are_clashes(items, patch, key, has_changed, clashes)
   if not clashes.is_empty() { fail Clashes { all: clashes } }
 
-  prove every id in edits.placed.keys { clash_for(items, patch, key, has_changed, id) is none }
-  prove every entry, id in edits.placed.keys {
-    found.keys.has(id) or patch.placed[entry] is :insert(_, _)
-  }
-
-  prove every entry, id in edits.placed.keys {
-    clash_for(items, patch, key, has_changed, id) is none
-      and if edits.places[entry] is :after(leader) {
-        found.keys.has(leader) or edits.placed.keys.has(leader)
-      }
-  }
-
-  prove has_leaders(found, edits)
-  new_keys = patched_keys(found, edits)
-  prove every id in new_keys {
-    found.keys.has(id)
-      or (edits.placed.find(id) is some(entry) and patch.placed[entry] is :insert(_, _))
-  }
+  new_keys = patched_keys(fitting.found, fitting.edits)
+  prove has_leaders(fitting.found, fitting.edits)
+  prove every id in new_keys { fitting.has_item(id) }
 
   var list = List<T>()
   for done, wanted in new_keys {
@@ -69,10 +62,110 @@ pub fn patched<T: Copy, K: Ordered + Copy + Owned>(
       key(item) == new_keys[at] and is_patched_item(items, patch, key, has_changed, item)
     }
 
-    list.push(patched_item(items, found, patch, edits, has_changed, wanted))
+    list.push(fitting.new_item(has_changed, wanted))
   }
 
   list
+}
+
+fn Fitting.clashes<T, K: Ordered + Copy + Owned>(
+  self,
+  has_changed: fn(T, T) -> Bool,
+) -> List<Clash<K>> {
+  claim result.sorted((a, b) => a.key <= b.key)
+  claim every clash in result { @clash(has_changed, clash.key) == clash.reason }
+  claim every key: K {
+    @clash(has_changed, key) is none or any clash in result { clash.key == key }
+  }
+
+  claim if result.is_empty() {
+    every entry in 0..@patch.placed.size { @can_place(entry) }
+  }
+
+  keys = edited_keys(@edits)
+  var clashes = List<Clash<K>>()
+  for done, key in keys {
+    invariant every clash in clashes {
+      any at in 0..done { identical(clash.key, keys[at]) }
+    }
+
+    invariant clashes.sorted((a, b) => a.key <= b.key)
+    invariant every clash in clashes { @clash(has_changed, clash.key) == clash.reason }
+    invariant every at in 0..done {
+      @clash(has_changed, keys[at]) is none
+        or any clash in clashes { identical(clash.key, keys[at]) }
+    }
+
+    invariant if clashes.is_empty() {
+      every at in 0..done {
+        if @edits.placed.find(keys[at]) is some(entry) { @can_place(entry) }
+      }
+    }
+
+    if @clash(has_changed, key) is some(reason) { clashes.push(Clash { key, reason }) }
+  }
+
+  clashes
+}
+
+fn Fitting.clash(self, has_changed: fn(T, T) -> Bool, key: K) -> Reason? {
+  claim if result is none and @edits.placed.find(key) is some(entry) { @can_place(entry) }
+
+  position = @found.find(key)
+  if @edits.removed.find(key) is some(entry) and position is some(at) {
+    if has_changed(@patch.removed[entry], @items[at]) { return :changed }
+  }
+
+  if @edits.updated.find(key) is some(entry) {
+    item = @items[position else return :gone]
+    update = @patch.updated[entry]
+    if has_changed(item, update.becomes) and has_changed(update.was, item) { return :changed }
+  }
+
+  entry = try @edits.placed.find(key)
+  match @patch.placed[entry] {
+    :insert(item, _) => if position is some(at) and has_changed(@items[at], item) {
+      return :changed
+    }
+    :move(_, _) => if position is none { return :gone }
+  }
+
+  if @edits.places[entry] is :after(leader) and not @has_item(leader) { :no_place } else { none }
+}
+
+// Whether this key is in the list, or is inserted by the patch.
+fn Fitting.has_item(self, key: K) -> Bool {
+  @found.has(key)
+    or (@edits.placed.find(key) is some(entry) and @patch.placed[entry] is :insert(_, _))
+}
+
+// The item that has this key in the new list. It's inline so that its caller's facts rule out the
+// panic.
+inline fn Fitting.new_item<T: Copy, K: Ordered>(self, has_changed: fn(T, T) -> Bool, key: K) -> T {
+  if @found.find(key) is some(at) {
+    entry = @edits.updated.find(key) else return @items[at]
+    becomes = @patch.updated[entry].becomes
+    if has_changed(@items[at], becomes) { becomes } else { @items[at] }
+  } else if @edits.placed.find(key) is some(entry) and @patch.placed[entry] is :insert(item, _) {
+    item
+  } else {
+    panic("a moved item that's absent is a clash")
+  }
+}
+
+// Each key that the patch edits, once, from the least to the greatest.
+fn edited_keys<K: Ordered + Copy + Owned>(edits: Edits<K>) -> List<K> {
+  claim result.sorted((a, b) => a <= b)
+  claim every key: K {
+    if edits.removed.keys.has(key) or edits.updated.keys.has(key) or edits.placed.keys.has(key) {
+      result.has(key)
+    }
+  }
+
+  var keys = edits.removed.keys + edits.updated.keys + edits.placed.keys
+  keys.sort_with((a, b) => a < b)
+  keys.dedup()
+  keys
 }
 
 // The keys of the new list, in order.
@@ -106,94 +199,9 @@ spec fn has_leaders<K: Ordered>(found: KeyList<K>, edits: Edits<K>) -> Bool {
   }
 }
 
-fn clashes_among<K: Ordered + Copy + Owned>(
-  keys: [K],
-  reason_for: fn(K) -> Reason?,
-) -> List<Clash<K>> {
-  claim if keys.sorted((a, b) => a <= b) { result.sorted((a, b) => a.key <= b.key) }
-  claim every clash in result { reason_for(clash.key) == clash.reason }
-  claim every key in keys {
-    reason_for(key) is none or any clash in result { identical(clash.key, key) }
-  }
-
-  var clashes = List<Clash<K>>()
-  for done, key in keys {
-    invariant every clash in clashes {
-      reason_for(clash.key) == clash.reason and any at in 0..done { identical(clash.key, keys[at]) }
-    }
-
-    invariant if keys.sorted((a, b) => a <= b) { clashes.sorted((a, b) => a.key <= b.key) }
-    invariant every at in 0..done {
-      reason_for(keys[at]) is none or any clash in clashes { identical(clash.key, keys[at]) }
-    }
-
-    if reason_for(key) is some(reason) { clashes.push(Clash { key, reason }) }
-  }
-
-  clashes
-}
-
-// Each key that the patch edits, once, from the least to the greatest.
-fn edited_keys<K: Ordered + Copy + Owned>(edits: Edits<K>) -> List<K> {
-  claim result.sorted((a, b) => a <= b)
-  claim every key: K {
-    if edits.removed.keys.has(key) or edits.updated.keys.has(key) or edits.placed.keys.has(key) {
-      result.has(key)
-    }
-  }
-
-  var keys = edits.removed.keys + edits.updated.keys + edits.placed.keys
-  keys.sort_with((a, b) => a < b)
-  keys.dedup()
-  keys
-}
-
-fn find_clash<T, K: Ordered>(
-  items: [T],
-  found: KeyList<K>,
-  patch: Patch<T, K>,
-  edits: Edits<K>,
-  has_changed: fn(T, T) -> Bool,
-  key: K,
-) -> Reason? {
-  position = found.find(key)
-  if edits.removed.find(key) is some(entry) and position is some(at) {
-    if has_changed(patch.removed[entry], items[at]) { return :changed }
-  }
-
-  if edits.updated.find(key) is some(entry) {
-    item = items[position else return :gone]
-    update = patch.updated[entry]
-    if has_changed(item, update.becomes) and has_changed(update.was, item) { return :changed }
-  }
-
-  entry = try edits.placed.find(key)
-  match patch.placed[entry] {
-    :insert(item, _) => if position is some(at) and has_changed(items[at], item) { return :changed }
-    :move(_, _) => if position is none { return :gone }
-  }
-
-  :after(leader) = edits.places[entry] else return none
-  is_inserted = edits.placed.find(leader) is some(other) and patch.placed[other] is :insert(_, _)
-  if is_inserted or found.has(leader) { none } else { :no_place }
-}
-
-// The item that has this key in the new list.
-fn patched_item<T: Copy, K: Ordered>(
-  items: [T],
-  found: KeyList<K>,
-  patch: Patch<T, K>,
-  edits: Edits<K>,
-  has_changed: fn(T, T) -> Bool,
-  key: K,
-) -> T {
-  if found.find(key) is some(at) {
-    entry = edits.updated.find(key) else return items[at]
-    becomes = patch.updated[entry].becomes
-    if has_changed(items[at], becomes) { becomes } else { items[at] }
-  } else if edits.placed.find(key) is some(entry) and patch.placed[entry] is :insert(item, _) {
-    item
-  } else {
-    panic("a moved item that's absent is a clash")
-  }
+// Whether there are items for this placement's key, and for the key that it follows.
+spec fn Fitting.can_place(self, entry: Int) -> Bool {
+  0 <= entry < @patch.placed.size
+    and @has_item(@edits.placed.keys[entry])
+    and if @edits.places[entry] is :after(leader) { @has_item(leader) }
 }

@@ -37,5 +37,7 @@ pub fn record<T: Copy, K: Ordered + Copy + Owned>(
 }
 
 fn place_at<K: Copy>(keys: [K], at: Size) -> Place<K> {
+  require at <= keys.size
+
   if at == 0 { :front } else { :after(keys[at - 1]) }
 }
