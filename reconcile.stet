@@ -8,7 +8,7 @@ import ./src/damage
 import ./src/fitting
 import ./src/matching { are_sources, are_usable, is_first_bad_key, is_reported }
 import ./src/model { all_fit, applied, counts, histories, is_first_misfit, origins }
-import ./src/patch_model { are_clashes, has_no_clash, is_patched, is_undamaged }
+import ./src/patch_model { are_clashes, has_no_clash, is_patched, is_recorded, is_undamaged }
 import ./src/recording
 import ./src/script
 
@@ -194,6 +194,10 @@ pub fn make_patch<T: Copy, K: Ordered + Copy + Owned>(
   key: fn(T) -> K,
   has_changed: fn(T, T) -> Bool,
 ) -> Patch<T, K> fails BadKey {
+  claim succeeds == (are_usable(old_items.map(key)) and are_usable(new_items.map(key)))
+  claim if fails bad_key { is_reported(old_items.map(key), new_items.map(key), bad_key) }
+  claim if succeeds { is_recorded(old_items, new_items, key, has_changed, result) }
+
   recording.record(old_items, new_items, key, has_changed)
 }
 

@@ -1,5 +1,5 @@
 // What a patch means. The claims are written in these terms, which are never compiled.
-import ../reconcile { Clash, Patch, Place, Placement, Reason }
+import ../reconcile { Clash, Patch, Place, Placement, Reason, Update }
 import ./matching { are_usable }
 
 pub spec fn key_in<T, K>(placement: Placement<T, K>, key: fn(T) -> K) -> K {
@@ -215,4 +215,76 @@ pub spec fn is_patched_item<T, K: Equal>(
   } else {
     identical(item, found)
   }
+}
+
+// Whether the patch has the edits that turn one list into the other, and no others, apart from any
+// needless moves.
+pub spec fn is_recorded<T, K: Equal>(
+  old_items: [T],
+  new_items: [T],
+  key: fn(T) -> K,
+  has_changed: fn(T, T) -> Bool,
+  patch: Patch<T, K>,
+) -> Bool {
+  spec old_keys = old_items.map(key)
+  spec new_keys = new_items.map(key)
+
+  are_removals(old_items, new_keys, key, patch.removed)
+    and are_updates(old_items, new_items, key, has_changed, patch.updated)
+    and are_placements(old_keys, new_items, key, patch.placed)
+    and keeps_order(old_keys, patch.placed.map(placement => key_in(placement, key)), new_keys)
+}
+
+pub spec fn are_removals<T, K: Equal>(
+  old_items: [T],
+  new_keys: [K],
+  key: fn(T) -> K,
+  removed: [T],
+) -> Bool {
+  identical(removed, old_items.filter(item => not new_keys.has(key(item))))
+}
+
+pub spec fn are_updates<T, K: Equal>(
+  old_items: [T],
+  new_items: [T],
+  key: fn(T) -> K,
+  has_changed: fn(T, T) -> Bool,
+  updated: [Update<T>],
+) -> Bool {
+  are_usable(updated.map(update => key(update.was)))
+    and (every update in updated {
+      key(update.was) == key(update.becomes)
+        and has_changed(update.was, update.becomes)
+        and holds(old_items, update.was)
+        and holds(new_items, update.becomes)
+    })
+    and every item in new_items {
+      every was in old_items {
+        if key(was) == key(item) and has_changed(was, item) {
+          any update in updated { key(update.was) == key(item) }
+        }
+      }
+    }
+}
+
+pub spec fn are_placements<T, K: Equal>(
+  old_keys: [K],
+  new_items: [T],
+  key: fn(T) -> K,
+  placed: [Placement<T, K>],
+) -> Bool {
+  spec placed_keys = placed.map(placement => key_in(placement, key))
+
+  are_usable(placed_keys)
+    and (every entry, placement in placed {
+      is_in_place(new_items.map(key), placed_keys[entry], place_in(placement)) and match placement {
+        :insert(item, _) => holds(new_items, item) and not old_keys.has(key(item))
+        :move(moved, _) => old_keys.has(moved)
+      }
+    })
+    and every item in new_items { old_keys.has(key(item)) or placed_keys.has(key(item)) }
+}
+
+spec fn holds<T>(items: [T], item: T) -> Bool {
+  any other in items { identical(other, item) }
 }

@@ -1,7 +1,10 @@
 // Records a plan's edits as a patch.
 import ../reconcile { Patch, Place, Placement, Update }
 import ./increasing
-import ./matching { BadKey }
+import ./matching { BadKey, are_sources, are_usable, is_reported }
+import ./patch_model {
+  are_placements, are_removals, are_updates, is_recorded, keeps_order, key_in, place_in,
+}
 import ./script
 
 pub fn record<T: Copy, K: Ordered + Copy + Owned>(
@@ -10,34 +13,66 @@ pub fn record<T: Copy, K: Ordered + Copy + Owned>(
   key: fn(T) -> K,
   has_changed: fn(T, T) -> Bool,
 ) -> Patch<T, K> fails BadKey {
+  claim succeeds == (are_usable(old_items.map(key)) and are_usable(new_items.map(key)))
+  claim if fails bad_key { is_reported(old_items.map(key), new_items.map(key), bad_key) }
+  claim if succeeds { is_recorded(old_items, new_items, key, has_changed, result) }
+
   (old_keys, new_keys) = (old_items.map(key), new_items.map(key))
   pairing = matching.pair_keys(old_keys, new_keys)
+
   is_kept = script.mark_kept(pairing)
-
-  // These have to be the items that `script.write` leaves where they are.
-  stays = increasing.mark_longest(pairing.sources)
-
+  prove every at, item in old_items { is_kept[at] == new_keys.has(key(item)) }
   var removed = List<T>()
   for at, item in old_items {
+    invariant are_removals(old_items[..at], new_keys, key, removed)
+
     if not is_kept[at] { removed.push(item) }
   }
 
-  var updated = List<Update<T>>(), placed = List<Placement<T, K>>()
+  var updated = List<Update<T>>()
   for at, item in new_items {
-    if pairing.sources[at] is some(source) {
-      was = old_items[source]
-      if not stays[at] { placed.push(:move(new_keys[at], place_at(new_keys, at))) }
-      if has_changed(was, item) { updated.push(Update { was, becomes: item }) }
-    } else {
-      placed.push(:insert(item, place_at(new_keys, at)))
+    invariant are_updates(old_items, new_items[..at], key, has_changed, updated)
+
+    if pairing.sources[at] is some(source) and has_changed(old_items[source], item) {
+      updated.push(Update { was: old_items[source], becomes: item })
     }
   }
 
+  // These have to be the items that `script.write` leaves where they are.
+  stays = increasing.mark_longest(pairing.sources)
+  targets = unmarked(stays)
+  placed = targets.map(at => {
+    place: Place<K> = if at == 0 { :front } else { :after(new_keys[at - 1]) }
+    if pairing.sources[at] is none {
+      Placement<T, K>.insert(new_items[at], place)
+    } else {
+      :move(new_keys[at], place)
+    }
+  })
+
+  prove every entry, at in targets { identical(key_in(placed[entry], key), new_keys[at]) }
+  prove every at, id in new_keys {
+    stays[at] or placed.map(placement => key_in(placement, key)).has(id)
+  }
+
+  prove are_placements(old_keys, new_items, key, placed)
+  prove keeps_order(old_keys, placed.map(placement => key_in(placement, key)), new_keys)
   Patch { removed, updated, placed }
 }
 
-fn place_at<K: Copy>(keys: [K], at: Size) -> Place<K> {
-  require at <= keys.size
+// The positions that aren't marked, in order.
+fn unmarked(marks: [Bool]) -> List<Size> {
+  claim result.sorted((a, b) => a <= b) and every at in result { at < marks.size and not marks[at] }
+  claim every at, is_marked in marks { is_marked or result.has(at) }
 
-  if at == 0 { :front } else { :after(keys[at - 1]) }
+  var positions = List<Size>()
+  for done, is_marked in marks {
+    invariant positions.sorted((a, b) => a <= b)
+      and every at in positions { at < done and not marks[at] }
+    invariant every at in 0..done { marks[at] or positions.has(at) }
+
+    if not is_marked { positions.push(done) }
+  }
+
+  positions
 }
