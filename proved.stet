@@ -4,6 +4,9 @@
 // integers, texts and floats as keys, and a table that can stand for any test of whether an item
 // changed.
 import ./reconcile { Patch, Step, apply, fit_patch, make_patch, plan, plan_with }
+import ./src/model { applied, counts, origins }
+import ./src/patch_lemmas { fits_own_list, has_one_result, keeps_others, stays_patched }
+import ./src/patch_model { is_patched_item }
 
 pub data Item<K> { key: K, contents: Int }
 
@@ -152,4 +155,101 @@ pub fn fit_by_float(
   claim terminates
 
   fit_patch(items, patch, item => item.key, (a, b) => changes.has((a.contents, b.contents)))
+}
+
+// Whatever the patch and the test, the list ends with no duplicate key, and still has each item
+// that the patch doesn't remove or update.
+pub fn fit_and_apply(
+  edit list: List<Item<Int>>,
+  patch: Patch<Item<Int>, Int>,
+  changes: Set<(Int, Int)>,
+) {
+  claim if succeeds { list.all_distinct(item => item.key) } else { list == old list }
+  claim every item in old list {
+    list.has(item)
+      or patch.removed.any(removed => removed.key == item.key)
+      or patch.updated.any(update => update.was.key == item.key)
+  }
+
+  steps = fit_by_number(list, patch, changes)
+  proof keeps_others(
+    list,
+    patch,
+    item => item.key,
+    (a, b) => changes.has((a.contents, b.contents)),
+    applied(list, steps),
+  )
+  apply(edit list, steps)
+}
+
+// This stands for any test that never calls an item changed from itself.
+fn differs(a: Item<Int>, b: Item<Int>, ignored: Set<(Int, Int)>) -> Bool {
+  a.contents != b.contents and not ignored.has((a.contents, b.contents))
+}
+
+// A patch that has been applied fits again, with no steps.
+pub fn fit_twice(
+  edit list: List<Item<Int>>,
+  patch: Patch<Item<Int>, Int>,
+  ignored: Set<(Int, Int)>,
+) -> Bool {
+  claim succeeds and result
+
+  steps = fit_patch(list, patch, item => item.key, (a, b) => differs(a, b, ignored)) catch _ {
+    return true
+  }
+
+  apply(edit list, steps)
+  proof stays_patched(old list, patch, item => item.key, (a, b) => differs(a, b, ignored), list)
+
+  again = fit_patch(list, patch, item => item.key, (a, b) => differs(a, b, ignored))
+  proof has_one_result(
+    list,
+    patch,
+    item => item.key,
+    (a, b) => differs(a, b, ignored),
+    list,
+    applied(list, again),
+  )
+  prove applied(list, again) == list
+  prove every at, origin in origins(list.size, List<Step<Item<Int>>>()) { origin == at }
+  prove counts(again).moves == 0
+  prove counts(again).inserts == 0 and counts(again).removes == 0
+  prove counts(again).updates == 0
+  again.is_empty()
+}
+
+// On the list that it was made from, a patch has the plan's effect. If the test sees every change,
+// that's by the very same steps.
+pub fn fit_to_own_list(
+  olds: [Item<Int>],
+  news: [Item<Int>],
+  ignored: Set<(Int, Int)>,
+) -> ProofOnly<Bool> {
+  claim succeeds and result
+
+  matches_plan(olds, news, item => item.key, (a, b) => differs(a, b, ignored))
+}
+
+fn matches_plan(
+  olds: [Item<Int>],
+  news: [Item<Int>],
+  key: fn(Item<Int>) -> Int,
+  has_changed: fn(Item<Int>, Item<Int>) -> Bool,
+) -> ProofOnly<Bool> {
+  claim succeeds and result
+
+  planned = plan(olds, news, key, has_changed) catch _ { return proof_only(true) }
+
+  patch = make_patch(olds, news, key, has_changed)
+  proof fits_own_list(olds, news, key, has_changed, patch)
+
+  spec list = applied(olds, planned)
+  prove list.map(key) == news.map(key)
+  prove every kept in list { is_patched_item(olds, patch, key, has_changed, kept) }
+
+  steps = fit_patch(olds, patch, key, has_changed)
+  proof has_one_result(olds, patch, key, has_changed, list, applied(olds, steps))
+  prove applied(olds, steps) == list
+  proof_only(applied(olds, steps) == list and if list == news { steps == planned })
 }

@@ -90,7 +90,7 @@ pub spec fn clash_for<T, K: Equal>(
 }
 
 // Whether an item of the list has changed in a way that the patch's edit of it doesn't allow.
-spec fn is_unexpected<T, K: Equal>(
+pub spec fn is_unexpected<T, K: Equal>(
   found: T,
   patch: Patch<T, K>,
   key: fn(T) -> K,
@@ -107,7 +107,12 @@ spec fn is_unexpected<T, K: Equal>(
     }
 }
 
-spec fn lacks_place<T, K: Equal>(keys: [K], patch: Patch<T, K>, key: fn(T) -> K, id: K) -> Bool {
+pub spec fn lacks_place<T, K: Equal>(
+  keys: [K],
+  patch: Patch<T, K>,
+  key: fn(T) -> K,
+  id: K,
+) -> Bool {
   any placement in patch.placed {
     key_in(placement, key) == id
       and place_in(placement) is :after(leader)
