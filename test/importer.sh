@@ -8,9 +8,10 @@ package=$PWD
 scratch=$(mktemp -d)
 trap 'rm -rf "$scratch"' EXIT
 
-# Prints README.md's code block in the given language.
+# Prints README.md's code block that has the given language and number.
 readme_block() {
-  awk -v fence="\`\`\`$1" '$0 == fence { inside = 1; next } /^```/ { inside = 0 } inside' \
+  awk -v fence="\`\`\`$1" -v wanted="$2" \
+    '$0 == fence { inside = ++seen == wanted; next } /^```/ { inside = 0 } inside' \
     "$package/README.md"
 }
 
@@ -26,7 +27,9 @@ stet new "$scratch/app" tool empty
 cd "$scratch/app"
 stet add "$package" lists/reconcile
 
-readme_block stet | check_program "$(readme_block text)"
+for example in 1 2; do
+  readme_block stet $example | check_program "$(readme_block text $example)"
+done
 
 # This uses what the README's example doesn't: `plan_with`, items that can't be copied, a key that
 # borrows, and the failures' types.
