@@ -231,6 +231,8 @@ pub fn fit_to_own_list(
   matches_plan(olds, news, item => item.key, (a, b) => differs(a, b, ignored))
 }
 
+// This takes the closures as parameters, so that the prover knows that each call gets the same
+// ones.
 fn matches_plan(
   olds: [Item<Int>],
   news: [Item<Int>],
@@ -250,6 +252,5 @@ fn matches_plan(
 
   steps = fit_patch(olds, patch, key, has_changed)
   proof has_one_result(olds, patch, key, has_changed, list, applied(olds, steps))
-  prove applied(olds, steps) == list
   proof_only(applied(olds, steps) == list and if list == news { steps == planned })
 }

@@ -43,7 +43,11 @@ pub fn line_up(leaders: [Size?]) -> List<Size>? {
   spec var waiting = leaders.map(_ => true)
   for first, leader in leaders {
     invariant is_lined_up(leaders, order) and marks_rest(leaders.size, order, waiting)
+
+    // The chains that start before `first` have been begun.
     invariant every at, entry in leaders { entry is not none or waiting[at] == (at >= first) }
+
+    // Each chain that has been begun is finished.
     invariant every at, follower in followers {
       if follower is some(other) { waiting[other] == waiting[at] }
     }
@@ -66,13 +70,13 @@ pub fn line_up(leaders: [Size?]) -> List<Size>? {
 
       decreases leaders.size - order.size
 
-      prove waiting[item]
       order.push(item)
       spec waiting = waiting.with_item_at(item, false)
       next = followers[item]
     }
   }
 
+  // Each item that's left over has a leader that's left over too.
   prove if order.size != leaders.size and are_distinct(leaders) { is_ring(leaders, waiting) }
   prove if order.size == leaders.size {
     every item in 0..leaders.size { not waiting[item] }

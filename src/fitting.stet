@@ -52,8 +52,8 @@ pub fn patched<T: Copy, K: Ordered + Copy + Owned>(
   prove are_clashes(items, patch, key, has_changed, clashes)
   if not clashes.is_empty() { fail Clashes { all: clashes } }
 
-  new_keys = patched_keys(fitting.found, fitting.edits)
   prove has_leaders(fitting.found, fitting.edits)
+  new_keys = patched_keys(fitting.found, fitting.edits)
   prove every id in new_keys { fitting.has_item(id) }
 
   var list = List<T>()
@@ -89,13 +89,12 @@ fn Fitting.clashes<T, K: Ordered + Copy + Owned>(
       any at in 0..done { identical(clash.key, keys[at]) }
     }
 
-    invariant clashes.sorted((a, b) => a.key <= b.key)
-    invariant every clash in clashes { @clash(has_changed, clash.key) == clash.reason }
     invariant every at in 0..done {
       @clash(has_changed, keys[at]) is none
         or any clash in clashes { identical(clash.key, keys[at]) }
     }
 
+    // This holds even if `has_changed` has effects.
     invariant if clashes.is_empty() {
       every at in 0..done {
         if @edits.placed.find(keys[at]) is some(entry) { @can_place(entry) }
@@ -185,6 +184,7 @@ fn patched_keys<K: Ordered + Copy + Owned>(found: KeyList<K>, edits: Edits<K>) -
     panic("no key is both placed and unplaced")
   }
 
+  // The unplaced keys can't close a ring, since they follow nothing.
   prove every marks: List<Bool> {
     if is_ring(list.keys, edits.places, marks) { is_ring(edits.placed.keys, edits.places, marks) }
   }

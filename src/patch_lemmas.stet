@@ -25,13 +25,6 @@ pub proof fn keeps_others<T, K: Equal>(
   prove every at, item in items {
     removes(patch, key, key(item)) or list.map(key).has(items.map(key)[at])
   }
-
-  prove every at, item in items { items.find_where(other => key(other) == key(item)) == at }
-  prove every item in items {
-    every kept in list {
-      key(kept) != key(item) or updates(patch, key, key(item)) or identical(kept, item)
-    }
-  }
 }
 
 // A patch has no clash with a list that it has made, and leaves that list as it is.
@@ -49,10 +42,6 @@ pub proof fn stays_patched<T, K: Equal>(
   claim is_patched(list, patch, key, has_changed, list)
 
   keys = list.map(key)
-  prove every item in items {
-    clash_for(items, patch, key, has_changed, key(item)) is none
-      and not is_unexpected(item, patch, key, has_changed)
-  }
 
   prove every update in patch.updated {
     clash_for(items, patch, key, has_changed, key(update.was)) is none
@@ -60,23 +49,6 @@ pub proof fn stays_patched<T, K: Equal>(
   }
 
   prove every update in patch.updated { keys.has(key(update.was)) }
-  prove every at, update in patch.updated {
-    patch.updated.find_where(other => key(other.was) == key(update.was)) == at
-  }
-
-  prove every at, item in list { list.find_where(other => key(other) == key(item)) == at }
-  prove every id in keys { not removes(patch, key, id) }
-  prove every item in list {
-    every update in patch.updated {
-      key(update.was) != key(item) or not has_changed(item, update.becomes)
-    }
-  }
-
-  prove every item in list {
-    every placement in patch.placed {
-      if placement is :insert(added, _) and key(added) == key(item) { not has_changed(item, added) }
-    }
-  }
 
   prove every item in list { not is_unexpected(item, patch, key, has_changed) }
   prove every placement in patch.placed {
@@ -123,12 +95,8 @@ pub proof fn fits_own_list<T, K: Equal>(
     }
   }
 
-  prove every item in old_items { not is_unexpected(item, patch, key, has_changed) }
   prove every item in new_items { keys.has(key(item)) or inserts(patch, key, key(item)) }
   prove every id: K { not lacks_place(keys, patch, key, id) }
-  prove every id: K {
-    keys.has(id) or not (moves(patch, id) or updates(patch, key, id))
-  }
 }
 
 // A patch allows just one result.
@@ -150,8 +118,6 @@ pub proof fn has_one_result<T, K: Equal>(
   places = patch.placed.map(placement => place_in(placement))
   orders_agree(keys, removed, placed, places, a.map(key), b.map(key), a.size)
   orders_agree(keys, removed, placed, places, b.map(key), a.map(key), b.size)
-  prove a.size == b.size and every at, item in a { key(item) == key(b[at]) }
-  prove every at, item in a { identical(item, b[at]) }
 }
 
 // If two orders agree up to some position, a placed key that comes
@@ -174,7 +140,6 @@ proof fn orders_agree<K: Equal>(
   if end > 0 {
     orders_agree(old_keys, removed, placed, places, a, b, end - 1)
     prove b.has(a[end - 1])
-    prove end <= b.size
     prove a.has(b[end - 1])
     prove a[end - 1] == b[end - 1]
   }

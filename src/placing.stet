@@ -32,7 +32,6 @@ pub fn arrange<K: Ordered + Copy + Owned>(list: KeyList<K>, places: [Place<K>]) 
     if places.get(at) is some(:after(leader)) { list.find(leader) } else { none }
   })
 
-  prove if are_usable(places) { chains.are_distinct(leaders) }
   prove every marks: List<Bool> {
     is_ring(keys, places, marks) == chains.is_ring(leaders, marks)
   }

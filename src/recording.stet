@@ -21,7 +21,6 @@ pub fn record<T: Copy, K: Ordered + Copy + Owned>(
   pairing = matching.pair_keys(old_keys, new_keys)
 
   is_kept = script.mark_kept(pairing)
-  prove every at, item in old_items { is_kept[at] == new_keys.has(key(item)) }
   var removed = List<T>()
   for at, item in old_items {
     invariant are_removals(old_items[..at], new_keys, key, removed)
@@ -56,7 +55,6 @@ pub fn record<T: Copy, K: Ordered + Copy + Owned>(
   }
 
   prove are_placements(old_keys, new_items, key, placed)
-  prove keeps_order(old_keys, placed.map(placement => key_in(placement, key)), new_keys)
   Patch { removed, updated, placed }
 }
 
@@ -67,10 +65,6 @@ fn unmarked(marks: [Bool]) -> List<Size> {
 
   var positions = List<Size>()
   for done, is_marked in marks {
-    invariant positions.sorted((a, b) => a <= b)
-      and every at in positions { at < done and not marks[at] }
-    invariant every at in 0..done { marks[at] or positions.has(at) }
-
     if not is_marked { positions.push(done) }
   }
 
