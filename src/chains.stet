@@ -2,6 +2,7 @@
 
 // Returns the items in an order where each comes straight after its leader, and those with no
 // leader are in ascending order. There's none if two share a leader, or the leaders form a ring.
+// allow(slow-guard): Testing the leaders takes one more pass over them.
 pub fn line_up(leaders: [Size?]) -> List<Size>? {
   require every entry in leaders {
     if entry is some(leader) { leader < leaders.size }
