@@ -1,7 +1,7 @@
 # Notes
 
 ## Open questions about the spec
-- Should a patch take keys that borrow, such as `song.title[..]`? A clash holds its key, and in Stet a failure can't hold a borrow. So for now a patch's keys own their data, as `song.title` does.
+- Should the item in use stay put even when that costs extra moves? The request was to leave it alone, but rule 4 and SPEC.md promise the fewest moves, and the two can clash. From [A, B, C, D] to [D, A, B, C], moving D takes one move, and leaving it alone takes three. For now the fewest moves win, so D is moved even if it's named (rule 26). Swapping two neighbors, as "move up" and "move down" do, never clashes.
 
 ## Rules that must always hold
 1. Applying the steps in order to my old list gives me my new one.
@@ -10,7 +10,7 @@
 4. No script that keeps those items, and moves one at a time, uses fewer moves. Identical lists need no steps, apart from the updates of rule 14.
 5. Lists with a duplicate key are refused, and no others are, unless a key can't be ordered.
 6. However many steps there are, I get just the list that running them one at a time gives, or the first one that doesn't fit is reported and my list is untouched.
-7. Planning takes about n log n time, however the lists are arranged.
+7. Planning takes about n log n time, however the lists are arranged, and whether or not I name a key.
 8. No lists, steps or patches, even damaged ones, make the package panic, unless one of my own functions does.
 9. Importing the package doesn't stop my program from proving, even if it says `must not panic` or `must terminate`.
 10. For n items and s steps, applying takes about (n + s) log (n + s) time at most, whatever the steps.
@@ -38,12 +38,16 @@
 23. On the list that it was made from, a patch gives just the plan's steps, so long as my test never calls an item changed from itself.
 24. With such a test, once I've applied a patch's steps, fitting it again succeeds with no steps.
 25. No patch leaves my list with a duplicate key, or loses or alters an item that it doesn't remove or update.
+26. When I plan, I may name the key of the one item that's in use. That item isn't moved, unless every script that leaves it alone breaks rule 4. Its index may shift, and it's updated if it has changed. The plan keeps every other rule.
+27. With no key named, or one that isn't in both lists, such as a NaN, I get just the steps that I got before keys could be named, and naming none costs no time. That's the plan that the rules on patches mean.
+28. The key that I name makes no difference to the list that I end up with.
 
 ## Other rules that a user would notice
 - If both lists have bad keys, the old list's is reported. Within a list, the first NaN is reported before a duplicate, and of several duplicates, the least key's first two positions.
 - `carry` is called once for each new or changed item, in the new list's order. If the lists are refused, neither it nor `has_changed` is called.
-- Keys are the same if `==` says so, so 0.0 and -0.0 are duplicates.
-- Where several sets of items could stay put, which one does is unspecified, but the same lists always give the same steps.
+- Keys are the same if `==` says so, so 0.0 and -0.0 are duplicates, and naming either names the other.
+- Where several sets of items could stay put, and no key is named, the set is chosen from the back of the new list, taking each item as late as it can be.
+- Naming a key changes the steps only if that saves its item from being moved.
 - A patch with several kinds of damage is refused for the first in rule 21's order.
 - The order of the entries in a patch makes no difference to fitting it.
 - If my test calls a kept item changed from itself, fitting updates it with itself, even if the patch doesn't name it, by rules 14 and 20.
