@@ -33,6 +33,28 @@ pub fn mark_longest(values: [Size?]) -> List<Bool> {
   marks
 }
 
+// Marks a longest subsequence that includes the value at `favorite`, if any longest one does.
+// Otherwise, or if `mark_longest` includes that value anyway, the marks are that function's.
+pub fn mark_longest_favoring(values: [Size?], favorite: Size?) -> List<Bool> {
+  marks = mark_longest(values)
+  at = favorite else return marks
+  pivot = values[at] else return marks
+  if marks[at] { return marks }
+
+  // The favorite can join any subsequence of the values that are left, so a longest one has it.
+  favoring = mark_longest(in_order_with(values, at, pivot))
+  if favoring.count(mark => mark) == marks.count(mark => mark) { favoring } else { marks }
+}
+
+// Keeps the value `pivot` at `at`, the lesser values before it and the greater ones after it. Each
+// other value becomes none.
+fn in_order_with(values: [Size?], at: Size, pivot: Size) -> List<Size?> {
+  List<Size?>.filled_by(values.size, i => {
+    value = try values[i]
+    if i == at or (i < at and value < pivot) or (i > at and value > pivot) { value } else { none }
+  })
+}
+
 // For each value, the length of the longest increasing subsequence that ends with it. A none has 0.
 fn lengths_ending_at(values: [Size?]) -> List<Size> {
   claim result.size == values.size and are_lengths(values, result, values.size)
