@@ -75,11 +75,15 @@ Clash<K: Shown> is Shown {
 // `key` is called once for each item. `has_changed` is called once for each key that's in both
 // lists, with the old item and then the new one. The removals come first, from the back. The other
 // steps follow in the new list's order, and an item that moves is updated after its move.
+//
+// The item whose key is `in_use` isn't moved, unless leaving it alone would cost extra moves. A key
+// that isn't in both lists has no effect.
 pub fn plan<T: Copy, K: Ordered>(
   old_items: [T],
   new_items: [T],
   key: fn(T) -> K,
   has_changed: fn(T, T) -> Bool,
+  in_use: K? = none,
 ) -> List<Step<T>> fails BadKey {
   spec old_keys = old_items.map(key)
   spec new_keys = new_items.map(key)
@@ -124,7 +128,7 @@ pub fn plan<T: Copy, K: Ordered>(
     result.size == 0 or any item in old_items { has_changed(item, item) }
   }
 
-  steps = plan_with(old_items, new_items, key, has_changed, at => new_items[at])
+  steps = plan_with(old_items, new_items, key, has_changed, at => new_items[at], in_use)
   proof contents.follow_histories(old_items, steps)
   steps
 }
@@ -138,6 +142,7 @@ pub fn plan_with<T, K: Ordered, P>(
   key: fn(T) -> K,
   has_changed: fn(T, T) -> Bool,
   carry: fn(Size) -> P,
+  in_use: K? = none,
 ) -> List<Step<P>> fails BadKey {
   spec old_keys = old_items.map(key)
   spec new_keys = new_items.map(key)
@@ -162,14 +167,16 @@ pub fn plan_with<T, K: Ordered, P>(
     result.size == 0 or any item in old_items { has_changed(item, item) }
   }
 
-  pairing = matching.pair_keys(old_items.map(key), new_items.map(key))
+  (old_ids, new_ids) = (old_items.map(key), new_items.map(key))
+  pairing = matching.pair_keys(old_ids, new_ids)
   proof matching.count_unmatched(old_keys, new_keys, pairing.sources)
   prove every at, item in new_items {
     (pairing.sources[at] is some(from) and has_changed(old_items[from], item))
       == old_items.any(old_item => key(old_item) == key(item) and has_changed(old_item, item))
   }
 
-  script.write(pairing, (from, to) => has_changed(old_items[from], new_items[to]), carry)
+  in_use_at = if in_use is some(id) { new_ids.find(id) } else { none }
+  script.write(pairing, (from, to) => has_changed(old_items[from], new_items[to]), carry, in_use_at)
 }
 
 // Runs the steps on a list, in order. Steps may come from elsewhere, so it checks them all first,
@@ -187,7 +194,7 @@ pub fn apply<T>(edit list: List<T>, take steps: List<Step<T>>) fails BadIndex {
   applying.run(edit list, checked)
 }
 
-// Records the edits that `plan` would make, and refuses the lists that it would.
+// Records the edits that `plan` would make with no item in use, and refuses the same lists.
 pub fn make_patch<T: Copy, K: Ordered + Copy + Owned>(
   old_items: [T],
   new_items: [T],

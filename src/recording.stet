@@ -37,7 +37,7 @@ pub fn record<T: Copy, K: Ordered + Copy + Owned>(
     }
   }
 
-  // These have to be the items that `script.write` leaves where they are.
+  // These have to be the items that `script.write` leaves where they are when none is in use.
   stays = increasing.mark_longest(pairing.sources)
   targets = unmarked(stays)
   placed = targets.map(at => {

@@ -6,11 +6,13 @@ import ./matching { Pairing }
 import ./model { Counts, all_fit, counts, histories, origins }
 import ./writer { Writer }
 
-// `has_changed` is given an old position and a new one, and `carry` is given a new one.
+// `has_changed` is given an old position and a new one, and `carry` is given a new one. `in_use` is
+// the new position of an item that shouldn't move, unless that would cost extra moves.
 pub fn write<P>(
   pairing: Pairing,
   has_changed: fn(Size, Size) -> Bool,
   carry: fn(Size) -> P,
+  in_use: Size?,
 ) -> List<Step<P>> {
   spec old_size = pairing.old_size
   spec sources = pairing.sources
@@ -49,7 +51,7 @@ pub fn write<P>(
   }
 
   is_kept = mark_kept(pairing)
-  stays = increasing.mark_longest(pairing.sources)
+  stays = increasing.mark_longest_favoring(pairing.sources, in_use)
   var writer = Writer<P>.new(pairing.old_size)
 
   // Removing from the back leaves fewer items to shift when the steps run.
