@@ -9,20 +9,24 @@ fn distinct(rows: [Row]) -> List<Row> { Map.of(rows, row => (row.id, row)).value
 
 fn position_of(id: Id, rows: [Row]) -> Int? { rows.find_where(row => row.id == id) }
 
-fn plan_positions(old_rows: [Row], new_rows: [Row]) -> List<Step<Size>> {
-  plan_with(old_rows, new_rows, row => row.id, (a, b) => a != b, at => at)
+fn plan_positions(old_rows: [Row], new_rows: [Row], in_use: Id?) -> List<Step<Size>> {
+  plan_with(old_rows, new_rows, row => row.id, (a, b) => a != b, at => at, in_use)
 }
 
-test "its steps are plan's, with positions in place of items" (olds: List<Row>, news: List<Row>) {
+test "its steps are plan's, with positions in place of items" (
+  olds: List<Row>,
+  news: List<Row>,
+  in_use: Id?,
+) {
   (old_rows, new_rows) = (distinct(olds), distinct(news))
-  steps: List<Step<Row>> = plan_positions(old_rows, new_rows).map(step => match step {
+  steps: List<Step<Row>> = plan_positions(old_rows, new_rows, in_use).map(step => match step {
     :remove(at) => :remove(at)
     :insert(at, position) => :insert(at, new_rows[position])
     :update(at, position) => :update(at, new_rows[position])
     :move(from, to) => :move(from, to)
   })
 
-  expect steps == plan(old_rows, new_rows, row => row.id, (a, b) => a != b)
+  expect steps == plan(old_rows, new_rows, row => row.id, (a, b) => a != b, in_use)
 }
 
 unique type Widget { row: Row, is_rebuilt: Bool }
@@ -30,6 +34,7 @@ unique type Widget { row: Row, is_rebuilt: Bool }
 test "a widget is built once for each new or changed row, and no other" (
   olds: List<Row>,
   news: List<Row>,
+  in_use: Id?,
 ) {
   (old_rows, new_rows) = (distinct(olds), distinct(news))
   var widgets = old_rows.map(row => Widget { row, is_rebuilt: false }), built = List<Row>()
@@ -42,6 +47,7 @@ test "a widget is built once for each new or changed row, and no other" (
       built.push(new_rows[at])
       Widget { row: new_rows[at], is_rebuilt: true }
     },
+    in_use,
   )
 
   apply(edit widgets, steps)
@@ -53,6 +59,7 @@ test "a widget is built once for each new or changed row, and no other" (
 test "each item is keyed once, and each shared pair is compared once, old item first" (
   olds: List<Row>,
   news: List<Row>,
+  in_use: Id?,
 ) {
   (old_rows, new_rows) = (distinct(olds), distinct(news))
   var keyed = List<Row>(), compared = List<(Row, Row)>()
@@ -68,6 +75,7 @@ test "each item is keyed once, and each shared pair is compared once, old item f
       a != b
     },
     at => at,
+    in_use,
   )
 
   expect keyed == old_rows + new_rows
@@ -82,6 +90,7 @@ test "nothing is compared or built for lists that are refused" {
     id => id,
     (_, _) => panic("it compared two items"),
     _ => panic("it built an item"),
+    in_use: each<Int?>(none, 1),
   ) fails :duplicate(_, 1, 2)
 }
 
@@ -98,10 +107,11 @@ fn turn_of(step: Step<Row>, rows: [Row], new_rows: [Row]) -> (Int, Int)? {
 test "removals come first, from the back, and the rest follow in the new list's order" (
   olds: List<Row>,
   news: List<Row>,
+  in_use: Id?,
 ) {
   (old_rows, new_rows) = (distinct(olds), distinct(news))
   var rows = copy old_rows, turns = List<(Int, Int)>()
-  for step in plan(old_rows, new_rows, row => row.id, (a, b) => a != b) {
+  for step in plan(old_rows, new_rows, row => row.id, (a, b) => a != b, in_use) {
     turns.push(try turn_of(step, rows, new_rows))
     apply(edit rows, [step])
   }

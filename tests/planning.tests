@@ -4,8 +4,8 @@ import reconcile { Step, apply, plan, plan_with }
 
 data Row { id: Int, version: Int = 0 }
 
-fn plan_rows(old_rows: [Row], new_rows: [Row]) -> List<Step<Row>> {
-  plan(old_rows, new_rows, row => row.id, (a, b) => a.version != b.version)
+fn plan_rows(old_rows: [Row], new_rows: [Row], in_use: Int? = none) -> List<Step<Row>> {
+  plan(old_rows, new_rows, row => row.id, (a, b) => a.version != b.version, in_use)
 }
 
 fn plan_letters(from: Str, to: Str) -> List<Step<Char>> {
@@ -92,15 +92,15 @@ test "steps can build and rearrange widgets, and only the new one is built" {
   expect widgets.map(widget => widget.id) == new_ids and built == 1
 }
 
-// Plans, and runs the steps one at a time, checking that each is needed. Returns how many moved.
-fn checked_moves(old_rows: [Row], new_rows: [Row]) -> Int {
-  var rows = copy old_rows, moves = 0
-  for step in plan_rows(old_rows, new_rows) {
+// Plans, and runs the steps one at a time, checking that each is needed. Returns each move's id.
+fn checked_moves(old_rows: [Row], new_rows: [Row], in_use: Int? = none) -> List<Int> {
+  var rows = copy old_rows, moves = List<Int>()
+  for step in plan_rows(old_rows, new_rows, in_use) {
     match step {
       :remove(at) => expect not new_rows.any(row => row.id == rows[at].id)
       :insert(_, added) => expect not old_rows.any(row => row.id == added.id)
       :update(at, row) => expect rows[at].id == row.id and rows[at].version != row.version
-      :move(_, _) => moves += 1
+      :move(from, _) => moves.push(rows[from].id)
     }
 
     apply(edit rows, [step])
@@ -111,11 +111,13 @@ fn checked_moves(old_rows: [Row], new_rows: [Row]) -> Int {
 }
 
 // The fewest moves that take `start` to each of its orders, by trying every move breadth first.
-fn distances_from(start: List<Int>) -> Map<List<Int>, Int> {
+// The item `fixed` is never moved.
+fn distances_from(start: List<Int>, fixed: Int? = none) -> Map<List<Int>, Int> {
   var distances = Map.of_pairs([(start, 0)]), waiting = Deque<List<Int>>()
   waiting.push_back(start)
   while waiting.pop_front() is some(order) {
     for from in 0..order.size {
+      if order[from] == fixed { continue }
       for to in 0..order.size {
         var moved = copy order
         moved.insert(to, moved.remove(from))
@@ -135,7 +137,20 @@ fn rows_of(ids: [Int]) -> List<Row> { ids.map(id => Row { id }) }
 test "every order of up to seven items takes as few moves as a search of all scripts finds" {
   ids = List.filled_by(each(0..8), id => id)
   for order, distance in distances_from(ids) {
-    expect checked_moves(rows_of(ids), rows_of(order)) == distance
+    expect checked_moves(rows_of(ids), rows_of(order)).size == distance
+  }
+}
+
+test "of up to six items, the one in use moves only if every shortest script moves it" {
+  ids = List.filled_by(each(1..7), id => id)
+  distances = distances_from(ids)
+  for in_use in ids {
+    distances_around = distances_from(ids, in_use)
+    for order, distance in distances {
+      moves = checked_moves(rows_of(ids), rows_of(order), in_use)
+      expect moves.size == distance
+      expect moves.has(in_use) == (distances_around[order] > distance)
+    }
   }
 }
 
@@ -157,8 +172,26 @@ fn common_length(a: [Row], b: [Row]) -> Int {
 
 fn check_plan(old_rows: [Row], new_rows: [Row]) {
   shared_count = old_rows.count(row => new_rows.any(other => other.id == row.id))
-  expect checked_moves(old_rows, new_rows) == shared_count - common_length(old_rows, new_rows)
+  expect checked_moves(old_rows, new_rows).size == shared_count - common_length(old_rows, new_rows)
   expect plan_rows(old_rows, old_rows) == []
+}
+
+// Whether the id is in both lists, and no longest common subsequence has it.
+fn has_to_move(old_rows: [Row], new_rows: [Row], id: Int) -> Bool {
+  from = old_rows.find_where(row => row.id == id) else return false
+  to = new_rows.find_where(row => row.id == id) else return false
+  before = common_length(old_rows[..from], new_rows[..to])
+  after = common_length(old_rows[from + 1..], new_rows[to + 1..])
+  before + 1 + after < common_length(old_rows, new_rows)
+}
+
+fn check_in_use(old_rows: [Row], new_rows: [Row], id: Int) {
+  (moves, usual_moves) = (checked_moves(old_rows, new_rows, id), checked_moves(old_rows, new_rows))
+  expect moves.size == usual_moves.size
+  expect moves.has(id) == has_to_move(old_rows, new_rows, id)
+  if moves.has(id) == usual_moves.has(id) {
+    expect plan_rows(old_rows, new_rows, id) == plan_rows(old_rows, new_rows)
+  }
 }
 
 type Id = Int where 0 <= it < 12
@@ -171,6 +204,10 @@ test "short lists are reconciled" (olds: List<(Id, Bool)>, news: List<(Id, Bool)
   check_plan(distinct_rows(olds), distinct_rows(news))
 }
 
+test "short lists are reconciled around each key" (olds: List<(Id, Bool)>, news: List<(Id, Bool)>) {
+  for id in 0..12 { check_in_use(distinct_rows(olds), distinct_rows(news), id) }
+}
+
 fn random_rows(edit rng: random.Rng) -> List<Row> {
   var rows = List.filled_by(200, id => Row { id, version: rng.below(2) })
   rows.retain(_ => rng.below(5) > 0)
@@ -181,4 +218,11 @@ fn random_rows(edit rng: random.Rng) -> List<Row> {
 test "longer lists are reconciled, from nearly in order to shuffled" {
   var rng = random.new(each(0..50))
   check_plan(random_rows(edit rng), random_rows(edit rng))
+}
+
+test "longer lists are reconciled around a row that would have moved" {
+  var rng = random.new(each(0..20))
+  (old_rows, new_rows) = (random_rows(edit rng), random_rows(edit rng))
+  moves = checked_moves(old_rows, new_rows)
+  for _ in 0..3 { check_in_use(old_rows, new_rows, try rng.choice(moves)) }
 }
