@@ -39,6 +39,7 @@ ARRANGEMENTS = {
 
 # Every shared item has changed, so it needs an update. The second call copies no text.
 PLAN = "plan(olds, news, item => item, (_, _) => true).size catch _ { 0 }"
+PLAN_IN_USE = "plan(olds, news, item => item, (_, _) => true, n / 2 + 1).size catch _ { 0 }"
 PLAN_BORROWED = (
     "plan_with(olds, news, item => item[..], (_, _) => true, at => at).size catch _ { 0 }"
 )
@@ -157,6 +158,7 @@ def check_unshifting():
 results = [
     *check_growth("numbers", number_lists),
     *check_growth("texts", text_lists),
+    *check_growth("with an item in use", number_lists, action=PLAN_IN_USE),
     *check_comparisons(),
     *check_applying(),
     *check_unshifting(),

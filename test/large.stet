@@ -46,6 +46,25 @@ fn check_titles(ids: [Int]) {
   })
 }
 
+// Reverses the ids around the middle one, whose index is followed through the steps.
+fn check_in_use(ids: [Int]) {
+  (reversed, in_use) = (ids.reversed(), size / 2)
+  start = Clock.monotonic()
+  steps = reconcile.plan(ids, reversed, id => id, (_, _) => false, in_use)
+  if Clock.monotonic() - start > 10s { panic("planning around an item took too long") }
+  check_counts(counts_since(start, "reversed around one", steps), Counts { moves: size - 1 })
+
+  var index = in_use
+  for step in steps {
+    :move(from, to) = step else continue
+    if from == index { panic("the item in use was moved") }
+    if from < index { index -= 1 }
+    if to <= index { index += 1 }
+  }
+
+  if reversed[index] != in_use { panic("the item in use ended up at {index}") }
+}
+
 fn shuffled(ids: [Int], seed: Int) -> List<Int> {
   var rng = random.new(seed), mixed = copy ids
   rng.shuffle(edit mixed)
@@ -75,6 +94,7 @@ fn main() {
   unmoved = size - timed_counts("shuffled", mixed, shuffled(ids, 2)).moves
   if not (1900 < unmoved < 2100) { panic("{unmoved} items weren't moved") }
 
+  check_in_use(ids)
   check_titles(mixed)
   check_applying(ids)
 }
