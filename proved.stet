@@ -14,33 +14,54 @@ pub fn plan_by_number(
   old_items: [Item<Int>],
   new_items: [Item<Int>],
   changes: Set<(Int, Int)>,
+  in_use: Int?,
 ) -> List<Step<Item<Int>>> {
   claim never panics
   claim terminates
 
-  plan(old_items, new_items, item => item.key, (a, b) => changes.has((a.contents, b.contents)))
+  plan(
+    old_items,
+    new_items,
+    item => item.key,
+    (a, b) => changes.has((a.contents, b.contents)),
+    in_use,
+  )
 }
 
 pub fn plan_by_text(
   old_items: [Item<Text>],
   new_items: [Item<Text>],
   changes: Set<(Int, Int)>,
+  in_use: Text?,
 ) -> List<Step<Item<Text>>> {
   claim never panics
   claim terminates
 
-  plan(old_items, new_items, item => item.key, (a, b) => changes.has((a.contents, b.contents)))
+  plan(
+    old_items,
+    new_items,
+    item => item.key,
+    (a, b) => changes.has((a.contents, b.contents)),
+    in_use,
+  )
 }
 
 pub fn plan_by_float(
   old_items: [Item<F64>],
   new_items: [Item<F64>],
   changes: Set<(Int, Int)>,
+  in_use: F64?,
 ) -> List<Step<Item<F64>>> {
   claim never panics
   claim terminates
 
-  plan(old_items, new_items, item => item.key, (a, b) => changes.has((a.contents, b.contents)))
+  plan(
+    old_items,
+    new_items,
+    item => item.key,
+    (a, b) => changes.has((a.contents, b.contents)),
+    in_use,
+  )
 }
 
 // These items can't be copied. The steps carry positions, from which a caller can make anything.
@@ -50,6 +71,7 @@ pub fn plan_by_position(
   old_items: [Handle],
   new_items: [Handle],
   changes: Set<(Int, Int)>,
+  in_use: Int?,
 ) -> List<Step<Size>> {
   claim never panics
   claim terminates
@@ -60,20 +82,35 @@ pub fn plan_by_position(
     item => item.key,
     (a, b) => changes.has((a.contents, b.contents)),
     at => at,
+    in_use,
   )
 }
 
 // The whole trip, through the real functions and with none of the model's terms. If the test sees
 // every change, the list becomes exactly the new one, unless either list repeats a key.
-pub fn plan_and_apply(edit list: List<Item<Int>>, wanted: [Item<Int>]) {
+pub fn plan_and_apply(edit list: List<Item<Int>>, wanted: [Item<Int>], in_use: Int?) {
   claim succeeds
     == ((old list).all_distinct(item => item.key) and wanted.all_distinct(item => item.key))
   claim list == if succeeds { wanted } else { old list }
   claim terminates
   claim never panics
 
-  steps = plan(list, wanted, item => item.key, (a, b) => a.contents != b.contents)
+  steps = plan(list, wanted, item => item.key, (a, b) => a.contents != b.contents, in_use)
   apply(edit list, steps)
+}
+
+// Whatever the test, the key that's named makes no difference to the list that the steps give.
+pub fn plan_both_ways(
+  olds: [Item<Int>],
+  news: [Item<Int>],
+  changes: Set<(Int, Int)>,
+  in_use: Int,
+) -> ProofOnly<Bool> {
+  claim succeeds and result
+
+  usual = plan_by_number(olds, news, changes, none) catch _ { return proof_only(true) }
+  steps = plan_by_number(olds, news, changes, in_use)
+  proof_only(applied(olds, steps) == applied(olds, usual))
 }
 
 pub fn make_by_number(

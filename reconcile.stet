@@ -7,7 +7,7 @@ import ./src/contents
 import ./src/damage
 import ./src/fitting
 import ./src/matching { are_sources, are_usable, is_first_bad_key, is_reported }
-import ./src/model { all_fit, applied, counts, histories, is_first_misfit, origins }
+import ./src/model { all_fit, applied, counts, histories, is_first_misfit, moves_item, origins }
 import ./src/patch_model { are_clashes, has_no_clash, is_patched, is_recorded, is_undamaged }
 import ./src/recording
 import ./src/script
@@ -114,6 +114,9 @@ pub fn plan<T: Copy, K: Ordered>(
   claim if succeeds { keeps_shared(old_keys, new_keys, result) }
   claim if succeeds { has_fewest_moves(old_keys, new_keys, result) }
 
+  // The item in use is moved only if leaving it alone would take more moves.
+  claim if succeeds { spares_in_use(old_keys, new_keys, in_use, result) }
+
   // An item is given new contents only if it's new or has changed, and no step is wasted.
   claim if succeeds {
     carries_changes(old_items, new_items, has_changed, at => new_items[at], result)
@@ -155,6 +158,7 @@ pub fn plan_with<T, K: Ordered, P>(
   claim if succeeds { all_fit(old_items.size, result) }
   claim if succeeds { keeps_shared(old_keys, new_keys, result) }
   claim if succeeds { has_fewest_moves(old_keys, new_keys, result) }
+  claim if succeeds { spares_in_use(old_keys, new_keys, in_use, result) }
   claim if succeeds {
     carries_changes(old_items, new_items, has_changed, carry, result)
   }
@@ -261,6 +265,24 @@ spec fn keeps_shared<K: Equal, P>(old_keys: [K], new_keys: [K], steps: [Step<P>]
 spec fn has_fewest_moves<K: Equal, P>(old_keys: [K], new_keys: [K], steps: [Step<P>]) -> Bool {
   every other: List<Step<P>> {
     if keeps_shared(old_keys, new_keys, other) { counts(steps).moves <= counts(other).moves }
+  }
+}
+
+// Whether the steps leave the item in use alone, or else every script that does has more moves.
+spec fn spares_in_use<K: Equal, P>(
+  old_keys: [K],
+  new_keys: [K],
+  in_use: K?,
+  steps: [Step<P>],
+) -> Bool {
+  every at, id in new_keys {
+    if in_use == id and moves_item(old_keys.size, steps, at) {
+      every other: List<Step<P>> {
+        if keeps_shared(old_keys, new_keys, other) and not moves_item(old_keys.size, other, at) {
+          counts(steps).moves < counts(other).moves
+        }
+      }
+    }
   }
 }
 

@@ -1,13 +1,24 @@
 // Why no script can make do with fewer moves: the items that it never moves stay in their old
 // order, so they're an increasing subsequence, and each other item that it keeps costs a move.
 import ../reconcile { Step }
-import ./increasing { is_increasing, is_longest }
-import ./model { History, counts, histories, origins }
+import ./increasing { costs_length, is_increasing, is_longest }
+import ./model { History, counts, histories, moves_item, origins }
 
 pub proof fn needs_moves<P>(size: Size, steps: [Step<P>], sources: [Size?], longest: [Bool]) {
+  spec fewest = sources.count(source => source is not none) - longest.count(mark => mark)
+
   require origins(size, steps) == sources, is_longest(sources, longest)
-  claim counts(steps).moves
-    >= sources.count(source => source is not none) - longest.count(mark => mark)
+
+  claim counts(steps).moves >= fewest
+
+  // It takes more to leave alone an item that no longest subsequence has.
+  claim every at, source in sources {
+    if source is not none
+        and costs_length(sources, longest, at)
+        and not moves_item(size, steps, at) {
+      counts(steps).moves > fewest
+    }
+  }
 
   items = histories(size, steps)
   unmoved_keep_order(size, steps)

@@ -36,13 +36,29 @@ pub fn mark_longest(values: [Size?]) -> List<Bool> {
 // Marks a longest subsequence that includes the value at `favorite`, if any longest one does.
 // Otherwise, or if `mark_longest` includes that value anyway, the marks are that function's.
 pub fn mark_longest_favoring(values: [Size?], favorite: Size?) -> List<Bool> {
+  require if favorite is some(at) { at < values.size }
+  claim is_increasing(values, result)
+  claim is_longest(values, result)
+  claim if favorite is some(at) { result[at] or costs_length(values, result, at) }
+  claim result == mark_longest(values)
+    or (favorite is some(at) and result[at] and not mark_longest(values)[at])
+  claim never panics
+
   marks = mark_longest(values)
   at = favorite else return marks
   pivot = values[at] else return marks
   if marks[at] { return marks }
 
-  // The favorite can join any subsequence of the values that are left, so a longest one has it.
-  favoring = mark_longest(in_order_with(values, at, pivot))
+  // The favorite can join any subsequence of the candidates, so a longest one has it.
+  candidates = in_order_with(values, at, pivot)
+  favoring = mark_longest(candidates)
+  prove is_increasing(candidates, favoring.with_item_at(at, true))
+  prove favoring[at]
+  prove is_increasing(values, favoring)
+  prove every other: List<Bool> {
+    if is_increasing(values, other) and other[at] { is_increasing(candidates, other) }
+  }
+
   if favoring.count(mark => mark) == marks.count(mark => mark) { favoring } else { marks }
 }
 
@@ -106,6 +122,15 @@ pub spec fn is_increasing(values: [Size?], marks: [Bool]) -> Bool {
 pub spec fn is_longest(values: [Size?], marks: [Bool]) -> Bool {
   every other: List<Bool> {
     if is_increasing(values, other) { other.count(mark => mark) <= marks.count(mark => mark) }
+  }
+}
+
+// Whether every increasing subsequence that includes position `at` is shorter than the marked one.
+pub spec fn costs_length(values: [Size?], marks: [Bool], at: Size) -> Bool {
+  every other: List<Bool> {
+    if is_increasing(values, other) and other.get(at) == true {
+      other.count(mark => mark) < marks.count(mark => mark)
+    }
   }
 }
 

@@ -67,6 +67,11 @@ pub spec fn origins<P>(size: Size, steps: [Step<P>]) -> [Size?] {
   histories(size, steps).map(item => item.origin)
 }
 
+// Whether the steps move the item that they leave at this position.
+pub spec fn moves_item<P>(size: Size, steps: [Step<P>], at: Int) -> Bool {
+  histories(size, steps).get(at) is some(item) and item.was_moved
+}
+
 pub spec fn untouched<P>(size: Size) -> [History<P>] {
   claim result.size == size
   claim every at in 0..size { identical(result[at], History<P> { origin: at }) }

@@ -3,7 +3,7 @@ import ../reconcile { Step }
 import ./fewest_moves
 import ./increasing
 import ./matching { Pairing }
-import ./model { Counts, all_fit, counts, histories, origins }
+import ./model { Counts, all_fit, counts, histories, moves_item, origins }
 import ./writer { Writer }
 
 // `has_changed` is given an old position and a new one, and `carry` is given a new one. `in_use` is
@@ -18,6 +18,7 @@ pub fn write<P>(
   spec sources = pairing.sources
 
   from carry
+  require if in_use is some(at) { at < pairing.sources.size }
   claim all_fit(old_size, result) and histories(old_size, result).size == sources.size
   claim every target, item in histories(old_size, result) {
     item.origin == sources[target]
@@ -30,6 +31,14 @@ pub fn write<P>(
 
   claim every other: List<Step<P>> {
     if origins(old_size, other) == sources { counts(result).moves <= counts(other).moves }
+  }
+
+  claim if in_use is some(at) and moves_item(old_size, result, at) {
+    every other: List<Step<P>> {
+      if origins(old_size, other) == sources and not moves_item(old_size, other, at) {
+        counts(result).moves < counts(other).moves
+      }
+    }
   }
 
   // No step is wasted, as one that's undone by a later step would be.
@@ -87,6 +96,10 @@ pub fn write<P>(
         }
     }
 
+    invariant every at, item in writer.placed() {
+      item.was_moved == (sources[at] is not none and not stays[at])
+    }
+
     invariant counts(writer.steps).moves + stays[..target].count(mark => mark)
       == sources[..target].count(entry => entry is not none)
     invariant counts(writer.steps).inserts == sources[..target].count(entry => entry is none)
@@ -104,6 +117,18 @@ pub fn write<P>(
 
   prove every other: List<Step<P>> {
     if origins(old_size, other) == sources { counts(writer.steps).moves <= counts(other).moves }
+  } by {
+    fewest_moves.needs_moves(old_size, other, sources, stays)
+  }
+
+  prove every other: List<Step<P>> {
+    if origins(old_size, other) == sources
+        and in_use is some(at)
+        and sources[at] is not none
+        and not stays[at]
+        and not moves_item(old_size, other, at) {
+      counts(writer.steps).moves < counts(other).moves
+    }
   } by {
     fewest_moves.needs_moves(old_size, other, sources, stays)
   }
