@@ -43,22 +43,29 @@ pub proof fn stays_patched<T, K: Equal>(
 
   keys = list.map(key)
 
+  // Each updated item was there, since it didn't clash.
   prove every update in patch.updated {
     clash_for(items, patch, key, has_changed, key(update.was)) is none
       and items.map(key).has(key(update.was))
   }
 
+  // So it's still there.
   prove every update in patch.updated { keys.has(key(update.was)) }
 
+  // No item is a "changed" clash.
   prove every item in list { not is_unexpected(item, patch, key, has_changed) }
+
+  // Each placed item is in its place already.
   prove every placement in patch.placed {
     is_in_place(keys, key_in(placement, key), place_in(placement))
   }
 
+  // So none is gone, or lacks a place.
   prove every id: K {
     not lacks_place(keys, patch, key, id) and (keys.has(id) or not moves(patch, id))
   }
 
+  // The patch leaves each item as it is.
   prove every item in list { is_patched_item(list, patch, key, has_changed, item) }
 }
 

@@ -32,6 +32,7 @@ pub fn arrange<K: Ordered + Copy + Owned>(list: KeyList<K>, places: [Place<K>]) 
     if places.get(at) is some(:after(leader)) { list.find(leader) } else { none }
   })
 
+  // A ring of places is a ring of leaders, so `line_up` refuses just those.
   prove every marks: List<Bool> {
     is_ring(keys, places, marks) == chains.is_ring(leaders, marks)
   }

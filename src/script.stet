@@ -145,6 +145,7 @@ pub fn mark_kept(pairing: Pairing) -> List<Bool> {
 
   var is_kept = List.filled(pairing.old_size, false)
   for done, source in pairing.sources {
+    // Just the sources so far have been marked.
     invariant every position, was_seen in is_kept {
       was_seen == any at in 0..done { pairing.sources[at] == position }
     }
