@@ -26,7 +26,7 @@ unique type Widget { label: Text }
 fn sync<K: Ordered + Copy + Owned>(take key: K) {
   var items = List<Item<K>>()
   wanted = [Item { key, title: "Dawn" }]
-  steps = reconcile.plan(items, wanted, item => item.key, (a, b) => a.title != b.title)
+  steps = reconcile.plan(items, wanted, item => item.key, (a, b) => a.title != b.title, key)
   reconcile.apply(edit items, steps)
 }
 
@@ -45,6 +45,7 @@ fn patch_with_log(ids: [Int]) {
   {
     made = reconcile.make_patch(ids, [2, 3], id => logged(id), (a, b) => logged(a) != b)
     _ = reconcile.fit_patch(ids, made, id => logged(id), (a, b) => logged(a) != b)
+    _ = reconcile.plan(ids, [2, 3], id => logged(id), (a, b) => logged(a) != b, in_use: 2)
   } catch e { Console.print("{e}") }
 }
 
@@ -61,6 +62,7 @@ fn show(old_labels: [Text], new_labels: [Text]) {
     label => (label.size, label[..]),
     (_, _) => false,
     at => Widget { label: new_labels[at] },
+    in_use: (1, "b"),
   )
 
   reconcile.apply(edit widgets, steps)
