@@ -27,7 +27,7 @@ stet new "$scratch/app" tool empty
 cd "$scratch/app"
 stet add "$package" lists/reconcile
 
-for example in 1 2; do
+for example in 1 2 3; do
   readme_block stet $example | check_program "$(readme_block text $example)"
 done
 
