@@ -86,6 +86,18 @@ pub fn plan_by_position(
   )
 }
 
+// These items have a cleanup, so the claims also cover the code that drops whatever holds them.
+pub unique type Widget { id: Int } cleanup release(id)
+
+fn release(_id: Int) {}
+
+pub fn apply_to_widgets(edit widgets: List<Widget>, take steps: List<Step<Widget>>) {
+  claim never panics
+  claim terminates
+
+  apply(edit widgets, steps)
+}
+
 // The whole trip, through the real functions and with none of the model's terms. If the test sees
 // every change, the list becomes exactly the new one, unless either list repeats a key.
 pub fn plan_and_apply(edit list: List<Item<Int>>, wanted: [Item<Int>], in_use: Int?) {

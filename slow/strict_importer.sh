@@ -2,7 +2,8 @@
 # Proves a separate program that says `must not panic` and `must terminate`, which cover this
 # package's code too. It has no `claim never panics`, since that would let the prover look deeper
 # than the `must` line does.
-# It reaches all that the package offers, with numbers, texts, floats and tuples as keys.
+# It reaches all that the package offers, with numbers, texts, floats and tuples as keys, and with
+# items that have a cleanup.
 # That takes minutes, so run it by hand, from the project's top, after you change the package.
 set -eu
 
@@ -21,7 +22,9 @@ must terminate
 import lists/reconcile { BadIndex, BadKey }
 
 data Item<K> { key: K, title: Text }
-unique type Widget { label: Text }
+unique type Widget { label: Text } cleanup release(label)
+
+fn release(label: Str) { Log.line("released {label}") }
 
 fn sync<K: Ordered + Copy + Owned>(take key: K) {
   var items = List<Item<K>>()
