@@ -41,6 +41,7 @@
 26. When I plan, I may name the key of the one item that's in use. That item isn't moved, unless every script that leaves it alone breaks rule 4. Its index may shift, and it's updated if it has changed. The plan keeps every other rule.
 27. With no key named, or one that isn't in both lists, such as a NaN, I get just the steps that I got before keys could be named, and naming none costs no time. That's the plan that the rules on patches mean.
 28. The key that I name makes no difference to the list that I end up with.
+29. Applying cleans up each removed or replaced item just once, and no item that stays. A refusal cleans up only the steps' items.
 
 ## Other rules that a user would notice
 - If both lists have bad keys, the old list's is reported. Within a list, the first NaN is reported before a duplicate, and of several duplicates, the least key's first two positions.

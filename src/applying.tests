@@ -26,6 +26,56 @@ test "a tree gives the list that running the steps one at a time does" {
   expect list == expected
 }
 
+port Bin {
+  collect(label: Str)
+}
+
+unique type Widget { label: Text } cleanup Bin.collect(label)
+
+fn cleaned_up() -> List<Text> { Bin.collect.calls.map(call => call.args.label) }
+
+fn for_widgets(steps: [Step<Text>]) -> List<Step<Widget>> {
+  steps.map(step => match step {
+    :remove(at) => :remove(at)
+    :insert(at, label) => :insert(at, Widget { label })
+    :update(at, label) => :update(at, Widget { label })
+    :move(from, to) => :move(from, to)
+  })
+}
+
+test "a step cleans up the item that it removes or replaces, and nothing else is cleaned up" {
+  var rng = random.new(each(0..3)), labels = List.filled_by(each(0, 1, 33, 1000), id => "old {id}")
+  var widgets = labels.map(label => Widget { label }), dropped = List<Text>()
+  steps = random_steps(edit rng, labels.size, each(0, 5, 1500))
+  for step in steps {
+    if step is :remove(at) | :update(at, _) { dropped.push(labels[at]) }
+    run_in_place(edit labels, check_indexes(labels, [step]))
+  }
+
+  checked = check_indexes(widgets, for_widgets(steps))
+  if each(true, false) {
+    run_in_tree(edit widgets, checked)
+  } else {
+    run_in_place(edit widgets, checked)
+  }
+
+  expect cleaned_up() == dropped
+  expect widgets.map(widget => widget.label) == labels
+}
+
+test "a refusal cleans up each of the steps' items, and none of the list's" {
+  var rng = random.new(each(0..3)), steps = random_steps(edit rng, 33, 100)
+  steps.insert(each(0, 50, 100), :update(1000, "misfit"))
+  var widgets = List.filled_by(33, id => Widget { label: "old {id}" }), carried = List<Text>()
+  for step in steps {
+    if step is :insert(_, label) | :update(_, label) { carried.push(label) }
+  }
+
+  expect reconcile.apply(edit widgets, for_widgets(steps)) fails BadIndex { .. }
+  expect cleaned_up().sorted() == carried.sorted()
+  expect widgets.map(widget => widget.label) == List.filled_by(33, id => "old {id}")
+}
+
 fn has_few_shifts(list: [Int], take steps: List<Step<Int>>) -> Bool {
   shifts_few(list, check_indexes(list, steps))
 }
