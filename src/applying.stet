@@ -99,23 +99,55 @@ fn run_in_place<T>(edit list: List<T>, take checked: Checked<T>) {
   }
 }
 
+// The items wait on a shelf, and the tree holds their positions there, in the list's order.
 fn run_in_tree<T>(edit list: List<T>, take checked: Checked<T>) {
   require list.size == checked.size
   claim identical(list, applied(old list, old checked.steps))
   claim never panics
 
-  var tree = Tree.drain(edit list)
+  var tree = Tree.counting(list.size), shelf = shelve(edit list)
   for done, step in take checked.steps {
     invariant tree.size == size_after(old list.size, (old checked.steps)[..done])
-    invariant identical(tree.items(), applied(old list, (old checked.steps)[..done]))
+    invariant shelf.size <= old list.size + done
+    invariant is_shelved(applied(old list, (old checked.steps)[..done]), shelf, tree.items())
 
     match take step {
-      :remove(at) => _ = tree.remove(at)
-      :insert(at, item) => tree.insert(at, item)
-      :update(at, item) => tree.update(at, item)
+      :remove(at) => shelf[tree.remove(at)] = none
+      :insert(at, item) => {
+        tree.insert(at, shelf.size)
+        shelf.push(some(item))
+      }
+      :update(at, item) => shelf[tree.get(at)] = some(item)
       :move(from, to) => tree.insert(to, tree.remove(from))
     }
   }
 
-  tree.append_to(edit list)
+  spec wanted = applied(old list, old checked.steps)
+  positions = tree.into_list()
+  for done, position in positions {
+    invariant identical(list, wanted[..done])
+    invariant is_shelved(wanted[done..], shelf, positions[done..])
+
+    list.push(shelf[position].take() else panic("each item is taken off the shelf just once"))
+  }
+}
+
+// Moves a list's items onto a shelf. The list keeps its capacity.
+fn shelve<T>(edit list: List<T>) -> List<T?> {
+  claim list.size == 0 and result.size == old list.size
+  claim every at, item in old list { identical(result[at], some(item)) }
+  claim never panics
+
+  var shelf = List<T?>.filled_by(list.size, _ => none)
+  for at in reverse 0..shelf.size { shelf[at] = list.pop() }
+  shelf
+}
+
+// Whether these positions on the shelf, which are all different, hold these items.
+spec fn is_shelved<T>(items: [T], shelf: [T?], positions: [Size]) -> Bool {
+  positions.size == items.size and every at, position in positions {
+    position < shelf.size
+      and identical(shelf[position], some(items[at]))
+      and every other in 0..at { positions[other] != position }
+  }
 }

@@ -76,6 +76,12 @@ test "a refusal cleans up each of the steps' items, and none of the list's" {
   expect widgets.map(widget => widget.label) == List.filled_by(33, id => "old {id}")
 }
 
+test "a tree keeps items that are none" {
+  var list: List<Int?> = [none, 1, none]
+  run_in_tree(edit list, check_indexes(list, [:move(1, 0), :update(2, 2), :insert(3, none)]))
+  expect list == [1, none, 2, none]
+}
+
 fn has_few_shifts(list: [Int], take steps: List<Step<Int>>) -> Bool {
   shifts_few(list, check_indexes(list, steps))
 }

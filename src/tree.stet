@@ -1,4 +1,7 @@
-// A list that can be edited at any index in logarithmic time.
+// A list of numbers that can be edited at any index in logarithmic time.
+//
+// It mustn't hold a user's items. If they had a cleanup, dropping a node would recurse, and a
+// program that says `must not panic` or `must terminate` could no longer be proved.
 import ./model { inserted }
 
 // The most that a Size can count. No list and steps come near it.
@@ -12,36 +15,38 @@ const max_width = 32
 //
 // The tree is held open at one leaf, with the branches above it on a stack. That takes the place of
 // recursion, which can't be proved not to panic.
-pub type Tree<T> { path: List<Fork<T>>, leaf: List<T>, pub readonly size: Size }
+pub type Tree { path: List<Fork>, leaf: List<Size>, pub readonly size: Size }
   claim @size == before(@path).size + @leaf.size + after(@path).size
 
-type Node<T> = leaf(List<T>) | branch(Branch<T>)
+type Node = leaf(List<Size>) | branch(Branch)
 
-type Branch<T> { children: List<Node<T>>, size: Size }
+type Branch { children: List<Node>, size: Size }
   claim @children.size > 0 and @size == joined(@children).size
 
 // A branch whose child at `slot` has been taken out. `size` counts the items of the others.
-type Fork<T> { others: List<Node<T>>, slot: Size, size: Size }
+type Fork { others: List<Node>, slot: Size, size: Size }
   claim @slot <= @others.size
   claim @size == joined(@others[..@slot]).size + joined(@others[@slot..]).size
 
-// Moves a list's items into a tree. The list keeps its capacity.
-pub fn Tree.drain(edit list: List<T>) -> Tree<T> {
-  claim identical(result.items(), old list) and list.size == 0
+// A tree of the numbers in 0..size.
+pub fn Tree.counting(size: Size) -> Tree {
+  claim result.size == size and every at, item in result.items() { item == at }
   claim never panics
 
-  var tree = Tree<T> { path: [], leaf: [], size: 0 }
-  while list.size > 0 {
-    invariant identical(list + tree.items(), old list)
+  var tree = Tree { path: [], leaf: [], size: 0 }
+  while tree.size < size {
+    invariant tree.size <= size and every at, item in tree.items() { item == size - tree.size + at }
 
-    tree.prepend(list.split_off(max(list.size - max_width / 2, 0)))
+    end = size - tree.size
+    start = max(end - max_width / 2, 0)
+    tree.prepend(List<Size>.filled_by(end - start, at => start + at))
   }
 
   tree
 }
 
 // Adds a few items at the front. A leaf that's too wide is only split once, so many would be slow.
-fn Tree.prepend(edit self, take items: List<T>) {
+fn Tree.prepend(edit self, take items: List<Size>) {
   require @size + items.size <= max_size
   claim identical(@items(), old items + (old self).items())
   claim never panics
@@ -51,9 +56,9 @@ fn Tree.prepend(edit self, take items: List<T>) {
   @leaf.replace_range(0, 0, items)
 }
 
-pub fn Tree.insert(edit self, at: Size, take item: T) {
+pub fn Tree.insert(edit self, at: Size, item: Size) {
   require at <= @size < max_size
-  claim identical(@items(), inserted((old self).items(), at, old item))
+  claim identical(@items(), inserted((old self).items(), at, item))
   claim never panics
 
   offset = @seek(at)
@@ -61,7 +66,7 @@ pub fn Tree.insert(edit self, at: Size, take item: T) {
   @size += 1
 }
 
-pub fn Tree.remove(edit self, at: Size) -> T {
+pub fn Tree.remove(edit self, at: Size) -> Size {
   require at < @size
   claim identical(result, (old self).items()[at])
   claim identical(@items(), (old self).items().without(at))
@@ -72,24 +77,26 @@ pub fn Tree.remove(edit self, at: Size) -> T {
   @leaf.remove(offset)
 }
 
-pub fn Tree.update(edit self, at: Size, take item: T) {
+pub fn Tree.get(edit self, at: Size) -> Size {
   require at < @size
-  claim identical(@items(), (old self).items().with_item_at(at, old item))
+  claim result == (old self).items()[at] and identical(@items(), (old self).items())
   claim never panics
 
   offset = @seek(at)
-  @leaf[offset] = item
+  @leaf[offset]
 }
 
-// Moves the items to the end of a list.
-pub fn Tree.append_to(take self, edit list: List<T>) {
-  claim identical(list, old list + (old self).items())
+pub fn Tree.into_list(take self) -> List<Size> {
+  claim identical(result, (old self).items())
   claim never panics
 
+  var list = List<Size>()
+  list.reserve(@size)
+
   // This holds at most one branch's children for each level, so it's cheap to shift.
-  var waiting: List<Node<T>> = [@take_root()]
+  var waiting: List<Node> = [@take_root()]
   while waiting.size > 0 {
-    invariant identical(list + joined(waiting), old list + (old self).items())
+    invariant identical(list + joined(waiting), (old self).items())
     decreases waiting.sum(node => node_count(node))
 
     match waiting.remove(0) {
@@ -97,6 +104,8 @@ pub fn Tree.append_to(take self, edit list: List<T>) {
       :branch(branch) => waiting.replace_range(0, 0, take branch.children)
     }
   }
+
+  list
 }
 
 // Opens the leaf that has this index, or the last leaf for the end. Returns the index within it.
@@ -135,11 +144,11 @@ fn Tree.seek(edit self, at: Size) -> Size {
 }
 
 // Closes the branches above the open leaf, and returns the root. That leaves the tree empty.
-fn Tree.take_root(edit self) -> Node<T> {
+fn Tree.take_root(edit self) -> Node {
   claim identical(contents(result), (old self).items()) and @path.size == 0
   claim never panics
 
-  var node: Node<T> = :leaf(@leaf.take())
+  var node: Node = :leaf(@leaf.take())
   while @path.pop() is some(fork) {
     invariant identical(before(@path) + contents(node) + after(@path), (old self).items())
 
@@ -149,7 +158,7 @@ fn Tree.take_root(edit self) -> Node<T> {
   @size = 0
 
   // The tree only gets taller here, so all its leaves are at the same depth.
-  if node.width() > max_width { Fork<T> { others: [], slot: 0, size: 0 }.close(node) } else { node }
+  if node.width() > max_width { Fork { others: [], slot: 0, size: 0 }.close(node) } else { node }
 }
 
 // Returns which child has this index, or the last for the end, and the index within that child.
@@ -172,7 +181,7 @@ fn Branch.locate(self, at: Size) -> (Size, Size) {
   (slot, offset)
 }
 
-fn Branch.open(take self, slot: Size) -> (Fork<T>, Node<T>) {
+fn Branch.open(take self, slot: Size) -> (Fork, Node) {
   require slot < @children.size
   claim identical(result.1, (old @children)[slot])
   claim identical(result.0.before(), joined((old @children)[..slot]))
@@ -186,7 +195,7 @@ fn Branch.open(take self, slot: Size) -> (Fork<T>, Node<T>) {
 }
 
 // Puts the child back, in two halves if it has grown too wide.
-fn Fork.close(take self, take child: Node<T>) -> Node<T> {
+fn Fork.close(take self, take child: Node) -> Node {
   require @size + child.size() <= max_size
   claim identical(contents(result), (old self).before() + contents(old child) + (old self).after())
   claim never panics
@@ -203,7 +212,7 @@ fn Fork.close(take self, take child: Node<T>) -> Node<T> {
   :branch(Branch { children, size })
 }
 
-fn Node.halves(take self) -> (Node<T>, Node<T>) {
+fn Node.halves(take self) -> (Node, Node) {
   require @width() >= 2
   claim identical(contents(result.0) + contents(result.1), contents(old self))
   claim never panics
@@ -220,7 +229,7 @@ fn Node.halves(take self) -> (Node<T>, Node<T>) {
   }
 }
 
-fn Branch.halves(take self) -> (Branch<T>, Branch<T>) {
+fn Branch.halves(take self) -> (Branch, Branch) {
   require @children.size >= 2
   claim identical(joined(result.0.children) + joined(result.1.children), joined(old @children))
   claim never panics
@@ -258,33 +267,33 @@ fn Node.width(self) -> Size {
 }
 
 // The list that the tree stands for.
-pub spec fn Tree.items(self) -> [T] { before(@path) + @leaf + after(@path) }
+pub spec fn Tree.items(self) -> [Size] { before(@path) + @leaf + after(@path) }
 
-spec fn contents<T>(node: Node<T>) -> [T] {
+spec fn contents(node: Node) -> [Size] {
   match node {
     :leaf(items) => items
     :branch(branch) => branch.children.flat_map(child => contents(child))
   }
 }
 
-spec fn joined<T>(nodes: [Node<T>]) -> [T] { nodes.flat_map(child => contents(child)) }
+spec fn joined(nodes: [Node]) -> [Size] { nodes.flat_map(child => contents(child)) }
 
 // The items on each side of the child that was taken out.
-spec fn Fork.before(self) -> [T] { joined(@others[..@slot]) }
-spec fn Fork.after(self) -> [T] { joined(@others[@slot..]) }
+spec fn Fork.before(self) -> [Size] { joined(@others[..@slot]) }
+spec fn Fork.after(self) -> [Size] { joined(@others[@slot..]) }
 
 // The items on each side of the node that a path leads to.
-spec fn before<T>(path: [Fork<T>]) -> [T] {
+spec fn before(path: [Fork]) -> [Size] {
   fork = path.last() else return []
   before(path[..path.size - 1]) + fork.before()
 }
 
-spec fn after<T>(path: [Fork<T>]) -> [T] {
+spec fn after(path: [Fork]) -> [Size] {
   fork = path.last() else return []
   fork.after() + after(path[..path.size - 1])
 }
 
-spec fn node_count<T>(node: Node<T>) -> Int {
+spec fn node_count(node: Node) -> Int {
   claim result > 0
 
   match node {
@@ -293,7 +302,7 @@ spec fn node_count<T>(node: Node<T>) -> Int {
   }
 }
 
-proof fn split_around<T>(nodes: [Node<T>], slot: Int) {
+proof fn split_around(nodes: [Node], slot: Int) {
   require 0 <= slot < nodes.size
   claim identical(
     joined(nodes),
