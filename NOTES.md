@@ -12,7 +12,7 @@
 6. However many steps there are, I get just the list that running them one at a time gives, or the first one that doesn't fit is reported and my list is untouched.
 7. Planning takes about n log n time, however the lists are arranged, and whether or not I name a key.
 8. No lists, steps or patches, even damaged ones, make the package panic, unless one of my own functions does.
-9. Importing the package doesn't stop my program from proving, even if it says `must not panic` and `must terminate`, or its items have a cleanup.
+9. Importing the package doesn't stop my program from proving, even if it says `must not panic` and `must terminate`, its items have a cleanup, or its keys are lists.
 10. For n items and s steps, applying takes about (n + s) log (n + s) time at most, whatever the steps.
 11. A short plan costs no more than making its edits on a List. With no steps, only updates, or only inserts and removals at the list's end, the time doesn't grow with the list's size, apart from the list's making room.
 12. `apply` takes any type of item, including one that can't be copied or compared.

@@ -1,8 +1,8 @@
 // This file is only here for its proofs, and the package's users can't import it.
 //
 // A generic function is proved for the types and closures that it's given. These calls give it
-// integers, texts and floats as keys, and a table that can stand for any test of whether an item
-// changed.
+// integers, texts, floats, lists and arrays as keys, and a table that can stand for any test of
+// whether an item changed.
 import ./reconcile { Patch, Step, apply, fit_patch, make_patch, plan, plan_with }
 import ./src/model { applied, counts, origins }
 import ./src/patch_lemmas { fits_own_list, has_one_result, keeps_others, stays_patched }
@@ -200,6 +200,30 @@ pub fn fit_by_float(
   patch: Patch<Item<F64>, F64>,
   changes: Set<(Int, Int)>,
 ) -> List<Step<Item<F64>>> {
+  claim never panics
+  claim terminates
+
+  fit_patch(items, patch, item => item.key, (a, b) => changes.has((a.contents, b.contents)))
+}
+
+// Keys that are compared part by part are the hardest for the prover. Fitting sorts, searches and
+// plans, so it covers each place that depends on the keys' order.
+pub fn fit_by_list(
+  items: [Item<List<Int>>],
+  patch: Patch<Item<List<Int>>, List<Int>>,
+  changes: Set<(Int, Int)>,
+) -> List<Step<Item<List<Int>>>> {
+  claim never panics
+  claim terminates
+
+  fit_patch(items, patch, item => item.key, (a, b) => changes.has((a.contents, b.contents)))
+}
+
+pub fn fit_by_array(
+  items: [Item<[Int; 2]>],
+  patch: Patch<Item<[Int; 2]>, [Int; 2]>,
+  changes: Set<(Int, Int)>,
+) -> List<Step<Item<[Int; 2]>>> {
   claim never panics
   claim terminates
 

@@ -2,8 +2,8 @@
 # Proves a separate program that says `must not panic` and `must terminate`, which cover this
 # package's code too. It has no `claim never panics`, since that would let the prover look deeper
 # than the `must` line does.
-# It reaches all that the package offers, with numbers, texts, floats and tuples as keys, and with
-# items that have a cleanup.
+# It reaches all that the package offers, with numbers, texts, floats, tuples and nested lists as
+# keys, and with items that have a cleanup.
 # That takes minutes, so run it by hand, from the project's top, after you change the package.
 set -eu
 
@@ -77,6 +77,7 @@ fn main() {
   patch<Text>("a")
   patch<F64>(1.5)
   patch<(Int, Text)>((1, "a"))
+  patch<List<List<Text>>>([["a"]])
   {
     sync<Int>(1)
     sync<Text>("a")
