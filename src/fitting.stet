@@ -6,6 +6,7 @@ import ../reconcile { Clash, Clashes, Patch, Reason }
 import ./damage { Damage, Edits, are_edits, has_sizes_of }
 import ./key_list { KeyList }
 import ./matching { BadKey, are_usable, is_first_bad_key }
+import ./ordering
 import ./patch_model {
   are_clashes, are_patched_keys, clash_for, has_no_clash, is_patched, is_patched_item, is_ring,
   is_undamaged, precedes,
@@ -162,8 +163,24 @@ fn edited_keys<K: Ordered + Copy + Owned>(edits: Edits<K>) -> List<K> {
   }
 
   var keys = edits.removed.keys + edits.updated.keys + edits.placed.keys
+
+  // No key is a NaN, so they can be sorted.
+  proof ordering.are_sortable(keys)
   keys.sort_with((a, b) => a < b)
+  spec sorted = keys
   keys.dedup()
+
+  // Each key that was dropped is equal to one that was kept.
+  prove every key: K {
+    if sorted.has(key) { keys.has(key) }
+  } by {
+    if sorted.find(key) is some(at) and keys.find(sorted[at]) is some(kept) {
+      ordering.chain(keys[kept], sorted[at], key)
+    }
+  }
+
+  // No key is left twice.
+  proof ordering.increase_strictly(keys)
   keys
 }
 

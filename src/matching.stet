@@ -1,4 +1,5 @@
 // Pairs up the items of two lists by their keys, which it can only compare.
+import ./ordering
 
 pub type Side = old_list | new_list
 
@@ -62,6 +63,13 @@ pub fn pair_keys<K: Ordered>(old_keys: [K], new_keys: [K]) -> Pairing fails BadK
     if passed < old_order.size and old_keys[old_order[passed]] == new_keys[target] {
       sources[target] = old_order[passed]
     }
+
+    // The old keys that have been passed are less than the next new key too.
+    proof if new_order.get(rank + 1) is some(next) {
+      prove every i in 0..passed { old_keys[old_order[i]] < new_keys[next] } by {
+        ordering.chain(old_keys[old_order[i]], new_keys[target], new_keys[next])
+      }
+    }
   }
 
   Pairing { old_size: old_keys.size, sources }
@@ -83,11 +91,25 @@ pub fn key_order<K: Ordered>(keys: [K], side: Side) -> List<Size> fails BadKey {
 
   if keys.find_where(key => key != key) is some(at) { fail :unordered(side, at) }
 
+  // No key is a NaN, so they can be sorted.
+  proof ordering.are_sortable(keys)
   var order = List<Size>.filled_by(keys.size, at => at)
   order.sort_with((a, b) => keys[a] < keys[b])
+
+  // The sort leaves equal keys in the list's order.
+  prove is_stable_order(keys, order)
   for rank in 1..order.size {
+    // The keys so far are all different.
+    invariant every j in 0..rank {
+      every i in 0..j { keys[order[i]] < keys[order[j]] }
+    }
+
     (a, b) = (order[rank - 1], order[rank])
-    if keys[a] == keys[b] { fail :duplicate(side, min(a, b), max(a, b)) }
+    if keys[a] == keys[b] {
+      // So this is the duplicate to report.
+      proof first_tie_is_least(keys, order, rank)
+      fail :duplicate(side, min(a, b), max(a, b))
+    }
   }
 
   order
@@ -127,6 +149,28 @@ spec fn is_least_duplicate<K: Ordered>(keys: [K], first: Size, second: Size) -> 
       }
     }
   }
+}
+
+// Whether `order` has each key's position, by key and then by position.
+spec fn is_stable_order<K: Ordered>(keys: [K], order: [Size]) -> Bool {
+  (every at in order { at < keys.size })
+    and (every at in 0..keys.size { order.has(at) })
+    and every j, b in order {
+      every i in 0..j {
+        keys[order[i]] < keys[b] or (keys[order[i]] == keys[b] and order[i] < b)
+      }
+    }
+}
+
+proof fn first_tie_is_least<K: Ordered>(keys: [K], order: [Size], rank: Int) {
+  require every key in keys { key == key }
+  require is_stable_order(keys, order), 0 < rank < order.size
+  require every j in 0..rank {
+    every i in 0..j { keys[order[i]] < keys[order[j]] }
+  }
+
+  require keys[order[rank - 1]] == keys[order[rank]]
+  claim is_least_duplicate(keys, order[rank - 1], order[rank])
 }
 
 // Whether `sources` says where each new key is among the old ones.

@@ -1,0 +1,35 @@
+// The laws of `<` and `==` on keys, for the proofs about sorting them.
+//
+// The prover applies these laws to numbers by itself. For keys that are compared part by part, such
+// as lists and arrays, it only finds them in a small proof. So a step that cites one may look
+// needless here, and still be needed for a user's keys.
+
+// What a sort needs of `<`.
+pub proof fn are_sortable<K: Ordered>(keys: [K]) {
+  require every key in keys { key == key }
+  claim is_strict_weak_order(keys, (a, b) => a < b)
+  claim every a in keys {
+    every b in keys { (a == b) == not (a < b or b < a) }
+  }
+}
+
+// How the first of three keys that are in order compares with the last.
+pub proof fn chain<K: Ordered>(a: K, b: K, c: K) {
+  require a == a, b == b, c == c, not b < a, not c < b
+  claim (a < c) == (a < b or b < c)
+  claim (a < c) == (a != b or b != c)
+  claim (a == c) == (a == b and b == c)
+}
+
+// Sorted keys have no duplicate if no two neighbors are equal.
+pub proof fn increase_strictly<K: Ordered>(keys: [K]) {
+  require every key in keys { key == key }
+  require keys.sorted((a, b) => a < b), every at in 1..keys.size { keys[at] != keys[at - 1] }
+
+  // Of two keys, the earlier is no greater than the one just before the later.
+  claim every j in 0..keys.size {
+    every i in 0..j { not keys[j] <= keys[i] }
+  } by {
+    chain(keys[i], keys[j - 1], keys[j])
+  }
+}
