@@ -86,6 +86,25 @@ test "the test of change is given the earlier item first" {
   }
 }
 
+data Track { id: Int, title: Text, plays: Int }
+
+// Retitles a track that has 1 play, and fits that patch to a list where it has 50.
+fn retitled_at_device(has_changed: fn(Track, Track) -> Bool) -> List<Track> {
+  was = Track { id: 1, title: "Noon", plays: 1 }
+  patch = make_patch([was], [Track { ..was, title: "Midday" }], track => track.id, has_changed)
+  var tracks: List<Track> = [Track { ..was, plays: 50 }]
+  apply(edit tracks, fit_patch(tracks, patch, track => track.id, has_changed))
+  tracks
+}
+
+test "an update overwrites a change that the test ignores, and clashes with one that it sees" {
+  expect retitled_at_device((a, b) => a.title != b.title)
+    == [Track { id: 1, title: "Midday", plays: 1 }]
+  expect retitled_at_device((a, b) => a.title != b.title or a.plays != b.plays) fails Clashes {
+    all: [Clash { key: 1, reason: :changed }],
+  }
+}
+
 test "a patch that was altered on the way is refused, whatever the list" {
   sent = json.encode(Message { patch: sent_patch("A", "A X Y") })
   (from, to, damage) = each(("A", "Y", "ring"), ("X", "A", "shared_place"), ("X", "Y", "ring"))
