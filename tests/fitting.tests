@@ -40,6 +40,11 @@ test "edits that were made to the list meanwhile are kept" {
   expect patched(mixed_patch(), "Y A Z C D2 E2") == songs("E2 Y A X Z C1 D2")
 }
 
+test "two devices that fit each other's patches may end in different orders" {
+  expect patched(sent_patch("A", "A X"), "A Y") == songs("A X Y")
+  expect patched(sent_patch("A", "A Y"), "A X") == songs("A Y X")
+}
+
 test "an inserted item that's there already takes its place" {
   expect fit(mixed_patch(), "X C1 E D A") is [:move(_, _), :move(_, _)]
   expect patched(mixed_patch(), "X C1 E D A") == songs("E C1 D A X")
