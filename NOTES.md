@@ -14,7 +14,7 @@
 8. No lists, steps or patches, even damaged ones, make the package panic, unless one of my own functions does.
 9. Importing the package doesn't stop my program from proving, even if it says `must not panic` and `must terminate`, its items have a cleanup, or its keys are lists.
 10. For n items and s steps, applying takes about (n + s) log (n + s) time at most, whatever the steps.
-11. A short plan costs no more than making its edits on a List. With no steps, only updates, or only inserts and removals at the list's end, the time doesn't grow with the list's size, apart from the list's making room.
+11. A short plan, of up to 64 steps, costs no more than making its edits on a List. With no steps, only updates, or only inserts and removals at the list's end, the time doesn't grow with the list's size, apart from the list's making room.
 12. `apply` takes any type of item, including one that can't be copied or compared.
 13. An item that my test calls unchanged stays the old item, even if it differs from the new one in a way that the test ignores.
 14. An item that my test calls changed is updated, even if the two lists are identical.

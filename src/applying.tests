@@ -98,6 +98,10 @@ test "short plans run in place, and so do long ones that shift nothing" {
   expect runs_in_place(5000, [:insert(10_000, 1), :remove(10_000)])
 }
 
+test "64 steps run in place, even if each shifts a long list twice" {
+  expect has_few_shifts(List.filled(1_000_000, 0), List.filled(64, :move(0, 0)))
+}
+
 test "many steps near the front run in a tree" {
   steps: List<Step<Int>> = [:remove(0), :insert(0, 1), :move(0, 9999), :move(9999, 0)]
   expect not runs_in_place(5000, [each(steps)])
