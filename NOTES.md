@@ -1,7 +1,7 @@
 # Notes
 
 ## Open questions about the spec
-- Should the item in use stay put even when that costs extra moves? The request was to leave it alone, but rule 4 and SPEC.md promise the fewest moves, and the two can clash. From [A, B, C, D] to [D, A, B, C], moving D takes one move, and leaving it alone takes three. For now the fewest moves win, so D is moved even if it's named (rule 26). Swapping two neighbors, as "move up" and "move down" do, never clashes.
+None.
 
 ## Rules that must always hold
 1. Applying the steps in order to my old list gives me my new one.
