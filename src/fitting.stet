@@ -192,6 +192,8 @@ fn patched_keys<K: Ordered + Copy + Owned>(found: KeyList<K>, edits: Edits<K>) -
 
   claim never panics
 
+  // A key stands for any that's equal to it.
+  proof ordering.equality_is_transitive<K>()
   unplaced = found.keys.filter(kept => not edits.removed.has(kept) and not edits.placed.has(kept))
   prove every j in 0..unplaced.size {
     every i in 0..j { precedes(found.keys, unplaced[i], unplaced[j]) }
@@ -204,6 +206,13 @@ fn patched_keys<K: Ordered + Copy + Owned>(found: KeyList<K>, edits: Edits<K>) -
   // The unplaced keys can't close a ring, since they follow nothing.
   prove every marks: List<Bool> {
     if is_ring(list.keys, edits.places, marks) { is_ring(edits.placed.keys, edits.places, marks) }
+  }
+
+  // No key is placed after a removed one.
+  prove if has_leaders(found, edits) {
+    every place in edits.places {
+      if place is :after(leader) { list.keys.has(leader) }
+    }
   }
 
   placing.arrange(list, edits.places) else panic("an undamaged patch's places can all be met")

@@ -1,5 +1,6 @@
 // Finds keys by binary search, since they can only be compared.
 import ./matching { BadKey, Side, are_usable, is_first_bad_key }
+import ./ordering
 
 // A list of keys, with no duplicate and no NaN.
 pub type KeyList<K: Ordered> {
@@ -28,6 +29,15 @@ pub fn KeyList.find(self, key: K) -> Size? {
   claim every at, other in @keys { other != key or result == at }
 
   rank = @sorted.partition_point(other => other < key)
+
+  // The keys before that rank are less, and those after it are greater.
+  proof if key == key {
+    prove every at, other in @sorted { other != key or at == rank } by {
+      if at < rank { ordering.chain(other, @sorted[rank - 1], key) }
+      if at > rank { ordering.chain(key, @sorted[rank], other) }
+    }
+  }
+
   if rank < @sorted.size and @sorted[rank] == key { @order[rank] } else { none }
 }
 

@@ -60,6 +60,17 @@ pub fn pair_keys<K: Ordered>(old_keys: [K], new_keys: [K]) -> Pairing fails BadK
       passed += 1
     }
 
+    // Only the next old key can be equal to this one.
+    prove every i, at in old_order { i == passed or old_keys[at] != new_keys[target] } by {
+      if i < passed {
+        ordering.chain(old_keys[at], new_keys[target], new_keys[target])
+      }
+
+      if i > passed {
+        ordering.chain(new_keys[target], old_keys[old_order[passed]], old_keys[at])
+      }
+    }
+
     if passed < old_order.size and old_keys[old_order[passed]] == new_keys[target] {
       sources[target] = old_order[passed]
     }

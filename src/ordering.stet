@@ -1,8 +1,23 @@
-// The laws of `<` and `==` on keys, for the proofs about sorting them.
+// The laws of `<` and `==` on keys, for the proofs about sorting and finding them.
 //
 // The prover applies these laws to numbers by itself. For keys that are compared part by part, such
 // as lists and arrays, it only finds them in a small proof. So a step that cites one may look
 // needless here, and still be needed for a user's keys.
+
+// This matters for keys that can be equal without being identical, as [0.0] and [-0.0] are.
+pub proof fn equality_is_transitive<K: Equal>() {
+  claim every a: K {
+    every b: K { (a == b) == (b == a) }
+  }
+
+  claim every a: K {
+    every b: K {
+      every c: K {
+        if a == b and b == c { a == c }
+      }
+    }
+  }
+}
 
 // What a sort needs of `<`.
 pub proof fn are_sortable<K: Ordered>(keys: [K]) {
