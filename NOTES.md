@@ -12,10 +12,10 @@ None.
 6. However many steps there are, I get just the list that running them one at a time gives, or the first one that doesn't fit is reported and my list is untouched.
 7. Planning takes about n log n time, however the lists are arranged, and whether or not I name a key.
 8. No lists, steps or patches, even damaged ones, make the package panic, unless one of my own functions does.
-9. Importing the package doesn't stop my program from proving, even if it says `must not panic` and `must terminate`, its items have a cleanup, or its keys are lists.
+9. Importing the package doesn't stop my program from proving, even if it says `must not panic` and `must terminate`, its items have a cleanup, or its keys are lists. README.md names the types that still can't serve such a program.
 10. For n items and s steps, applying takes about (n + s) log (n + s) time at most, whatever the steps.
 11. A short plan, of up to 64 steps, costs no more than making its edits on a List. With no steps, only updates, or only inserts and removals at the list's end, the time doesn't grow with the list's size, apart from the list's making room.
-12. `apply` takes any type of item, including one that can't be copied or compared.
+12. `apply` takes any type of item that can be dropped, including one that can't be copied or compared.
 13. An item that my test calls unchanged stays the old item, even if it differs from the new one in a way that the test ignores.
 14. An item that my test calls changed is updated, even if the two lists are identical.
 15. Floats are keys, and a NaN is refused.
