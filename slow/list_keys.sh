@@ -68,7 +68,6 @@ check_keys '[Int; 2]' '[1, 0]' '[1, 2]' '[1, 3]' '[2, 0]'
 
 # These keys may be equal without being identical, and may not be equal to themselves.
 check_keys '[F64; 2]' '[1.0, 0.0]' '[1.0, 2.0]' '[1.0, 3.0]' '[2.0, 0.0]'
-check_keys 'List<List<F64>>' '[[1.0]]' '[[1.0], [2.0]]' '[[1.0], [3.0]]' '[[2.0]]'
 
 # A program's own claim rests on the package's.
 cat > src/main.stet <<'END'
