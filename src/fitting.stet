@@ -175,6 +175,7 @@ fn edited_keys<K: Ordered + Copy + Owned>(edits: Edits<K>) -> List<K> {
     if sorted.has(key) { keys.has(key) }
   } by {
     if sorted.find(key) is some(at) and keys.find(sorted[at]) is some(kept) {
+      // These three are all equal.
       ordering.chain(keys[kept], sorted[at], key)
     }
   }

@@ -55,6 +55,7 @@ pub fn pair_keys<K: Ordered>(old_keys: [K], new_keys: [K]) -> Pairing fails BadK
       or every i in 0..passed { old_keys[old_order[i]] < new_keys[new_order[rank]] }
 
     while passed < old_order.size and old_keys[old_order[passed]] < new_keys[target] {
+      // The keys that have been passed are less than this one.
       invariant every i in 0..passed { old_keys[old_order[i]] < new_keys[target] }
 
       passed += 1
@@ -63,10 +64,12 @@ pub fn pair_keys<K: Ordered>(old_keys: [K], new_keys: [K]) -> Pairing fails BadK
     // Only the next old key can be equal to this one.
     prove every i, at in old_order { i == passed or old_keys[at] != new_keys[target] } by {
       if i < passed {
+        // The earlier ones are less.
         ordering.chain(old_keys[at], new_keys[target], new_keys[target])
       }
 
       if i > passed {
+        // The later ones are greater than the next, which isn't less than this one.
         ordering.chain(new_keys[target], old_keys[old_order[passed]], old_keys[at])
       }
     }
