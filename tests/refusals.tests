@@ -1,4 +1,4 @@
-// Tests which bad key a refusal reports, against the rules in NOTES.md.
+// Tests which bad key a refusal reports, against the rules in README.md.
 import random
 import reconcile { BadKey, Side, plan, plan_with }
 
