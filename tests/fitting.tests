@@ -1,7 +1,7 @@
 // Tests `fit_patch` as a user would call it.
 import json
 import reconcile { BadKey, Clash, Clashes, Damage, Patch, Step, apply, fit_patch, make_patch }
-import ./songs { Message, Song, differs, sent_patch, song, songs }
+import ./helpers { Message, Song, differs, sent_patch, song, songs }
 
 // This removes B, moves E to the front, inserts X after A, and updates C.
 fn mixed_patch() -> Patch<Song, Text> { sent_patch("A B C D E", "E A X C1 D") }

@@ -1,7 +1,7 @@
 // Tests what a patch records.
 import json
 import reconcile { Patch, Update, make_patch }
-import ./songs { Message, Song, sent_patch, song, songs }
+import ./helpers { Message, Song, sent_patch, song, songs }
 
 test "a patch records each kind of edit, and names the places by key" {
   expect sent_patch("A B C D E", "E A X C1 D") == Patch<Song, Text> {

@@ -4,8 +4,7 @@ import reconcile {
   BadKey, Clashes, Damage, Patch, Place, Placement, Reason, Update, apply, fit_patch, make_patch,
   plan,
 }
-
-data Row { id: Int, version: Int }
+import ./helpers { Row }
 
 // Tests of change. Only the first is symmetric and transitive, and only the last calls a row
 // changed from itself.
@@ -13,9 +12,9 @@ type Test = differs | is_newer | is_far | always
 
 fn has_changed(kind: Test, a: Row, b: Row) -> Bool {
   match kind {
-    :differs => a.version != b.version
-    :is_newer => b.version > a.version
-    :is_far => (a.version - b.version).abs() > 1
+    :differs => a.contents != b.contents
+    :is_newer => b.contents > a.contents
+    :is_far => (a.contents - b.contents).abs() > 1
     :always => true
   }
 }
@@ -24,8 +23,8 @@ type Outcome = damaged(Damage) | duplicate | clashes(List<(Int, Reason)>) | rows
 
 fn places(patch: Patch<Row, Int>) -> List<(Int, Place<Int>)> {
   patch.placed.map(placement => match placement {
-    :insert(row, place) => (row.id, place)
-    :move(id, place) => (id, place)
+    :insert(row, place) => (row.key, place)
+    :move(key, place) => (key, place)
   })
 }
 
@@ -36,19 +35,19 @@ fn inserts(patch: Patch<Row, Int>) -> List<Row> {
 fn repeats<T: Equal>(values: [T]) -> Bool { values.any(a => values.count(b => a == b) > 1) }
 
 fn plain_damage(patch: Patch<Row, Int>) -> Damage? {
-  removed = patch.removed.map(row => row.id)
-  updated = patch.updated.map(update => update.was.id)
+  removed = patch.removed.map(row => row.key)
+  updated = patch.updated.map(update => update.was.key)
   var placed = places(patch)
   if repeats(removed + placed.map(entry => entry.0)) { return :edited_twice }
-  if repeats(removed + updated + inserts(patch).map(row => row.id)) { return :edited_twice }
-  if patch.updated.any(update => update.was.id != update.becomes.id) { return :changed_key }
+  if repeats(removed + updated + inserts(patch).map(row => row.key)) { return :edited_twice }
+  if patch.updated.any(update => update.was.key != update.becomes.key) { return :changed_key }
   if repeats(placed.map(entry => entry.1)) { return :shared_place }
-  if placed.any(entry => entry.1 is :after(id) and removed.has(id)) { return :after_removed }
+  if placed.any(entry => entry.1 is :after(key) and removed.has(key)) { return :after_removed }
 
   // Dropping the head of each chain, again and again, leaves just the rings.
   for _ in patch.placed {
-    ids = placed.map(entry => entry.0)
-    placed.retain(entry => entry.1 is :after(id) and ids.has(id))
+    keys = placed.map(entry => entry.0)
+    placed.retain(entry => entry.1 is :after(key) and keys.has(key))
   }
 
   if placed.is_empty() { none } else { :ring }
@@ -56,58 +55,58 @@ fn plain_damage(patch: Patch<Row, Int>) -> Damage? {
 
 fn plain_outcome(start: [Row], patch: Patch<Row, Int>, kind: Test) -> Outcome {
   if plain_damage(patch) is some(damage) { return :damaged(damage) }
-  if repeats(start.map(row => row.id)) { return :duplicate }
+  if repeats(start.map(row => row.key)) { return :duplicate }
 
-  var rows = Map.of(start, row => (row.id, row)), clashes = Map<Int, Reason>()
+  var rows = Map.of(start, row => (row.key, row)), clashes = Map<Int, Reason>()
   for row in patch.removed {
-    if rows.get(row.id) is some(found) and has_changed(kind, row, found) {
-      clashes[row.id] = :changed
+    if rows.get(row.key) is some(found) and has_changed(kind, row, found) {
+      clashes[row.key] = :changed
     }
 
-    rows.retain((id, _) => id != row.id)
+    rows.retain((key, _) => key != row.key)
   }
 
   for update in patch.updated {
-    id = update.was.id
-    if not rows.has(id) {
-      clashes[id] = :gone
-    } else if has_changed(kind, rows[id], update.becomes) {
-      if has_changed(kind, update.was, rows[id]) { clashes[id] = :changed }
-      rows[id] = update.becomes
+    key = update.was.key
+    if not rows.has(key) {
+      clashes[key] = :gone
+    } else if has_changed(kind, rows[key], update.becomes) {
+      if has_changed(kind, update.was, rows[key]) { clashes[key] = :changed }
+      rows[key] = update.becomes
     }
   }
 
   for row in inserts(patch) {
-    if not rows.has(row.id) {
-      rows[row.id] = row
-    } else if has_changed(kind, rows[row.id], row) {
-      clashes[row.id] = :changed
+    if not rows.has(row.key) {
+      rows[row.key] = row
+    } else if has_changed(kind, rows[row.key], row) {
+      clashes[row.key] = :changed
     }
   }
 
-  for (id, place) in places(patch) {
-    if not rows.has(id) { clashes[id] = :gone }
-    if place is :after(leader) and not rows.has(leader) and not clashes.has(id) {
-      clashes[id] = :no_place
+  for (key, place) in places(patch) {
+    if not rows.has(key) { clashes[key] = :gone }
+    if place is :after(leader) and not rows.has(leader) and not clashes.has(key) {
+      clashes[key] = :no_place
     }
   }
 
   if clashes.size > 0 {
-    return :clashes(clashes.keys().sorted().map(id => (id, clashes[id])))
+    return :clashes(clashes.keys().sorted().map(key => (key, clashes[key])))
   }
 
-  :rows(plain_order(rows.keys(), places(patch)).map(id => rows[id]))
+  :rows(plain_order(rows.keys(), places(patch)).map(key => rows[key]))
 }
 
-// Takes out the placed ids, and puts each back once the id that it follows is there.
-fn plain_order(ids: [Int], placed: [(Int, Place<Int>)]) -> List<Int> {
-  var order = ids.filter(id => not placed.any(entry => entry.0 == id))
+// Takes out the placed keys, and puts each back once the key that it follows is there.
+fn plain_order(keys: [Int], placed: [(Int, Place<Int>)]) -> List<Int> {
+  var order = keys.filter(key => not placed.any(entry => entry.0 == key))
   for _ in placed {
-    for (id, place) in placed {
-      if order.has(id) { continue }
+    for (key, place) in placed {
+      if order.has(key) { continue }
       match place {
-        :front => order.insert(0, id)
-        :after(leader) => if order.find(leader) is some(at) { order.insert(at + 1, id) }
+        :front => order.insert(0, key)
+        :after(leader) => if order.find(leader) is some(at) { order.insert(at + 1, key) }
       }
     }
   }
@@ -117,7 +116,7 @@ fn plain_order(ids: [Int], placed: [(Int, Place<Int>)]) -> List<Int> {
 
 // Fits and applies a patch, and checks the rules that hold of any steps that it gives.
 fn checked_outcome(start: [Row], patch: Patch<Row, Int>, kind: Test) -> Outcome {
-  steps = fit_patch(start, patch, row => row.id, (a, b) => has_changed(kind, a, b)) catch e {
+  steps = fit_patch(start, patch, row => row.key, (a, b) => has_changed(kind, a, b)) catch e {
     return match e {
       Damage(damage) => :damaged(damage)
       BadKey(_) => :duplicate
@@ -127,28 +126,28 @@ fn checked_outcome(start: [Row], patch: Patch<Row, Int>, kind: Test) -> Outcome 
 
   var rows = copy start
   apply(edit rows, steps)
-  expect steps == plan(start, rows, row => row.id, (a, b) => has_changed(kind, a, b))
-  expect not repeats(rows.map(row => row.id))
+  expect steps == plan(start, rows, row => row.key, (a, b) => has_changed(kind, a, b))
+  expect not repeats(rows.map(row => row.key))
 
-  edited = patch.removed.map(row => row.id) + patch.updated.map(update => update.was.id)
-  expect start.all(row => edited.has(row.id) or rows.has(row))
+  edited = patch.removed.map(row => row.key) + patch.updated.map(update => update.was.key)
+  expect start.all(row => edited.has(row.key) or rows.has(row))
   if kind != :always {
-    expect fit_patch(rows, patch, row => row.id, (a, b) => has_changed(kind, a, b)) == []
+    expect fit_patch(rows, patch, row => row.key, (a, b) => has_changed(kind, a, b)) == []
   }
 
   :rows(rows)
 }
 
 fn random_row(edit rng: random.Rng, size: Int) -> Row {
-  Row { id: rng.below(size), version: rng.below(3) }
+  Row { key: rng.below(size), contents: rng.below(3) }
 }
 
-// Makes a few random edits, which leave the ids distinct.
+// Makes a few random edits, which leave the keys distinct.
 fn edited_rows(edit rng: random.Rng, start: [Row], size: Int) -> List<Row> {
   var rows = copy start
   for _ in 0..rng.below(7) {
     row = random_row(edit rng, size)
-    if rows.find_where(other => other.id == row.id) is some(at) {
+    if rows.find_where(other => other.key == row.key) is some(at) {
       match rng.below(3) {
         0 => _ = rows.remove(at)
         1 => rows[at] = row
@@ -166,12 +165,13 @@ test "a patch is fitted as the model says, to its own lists and to edited ones" 
   var rng = random.new(1), fitted = 0
   (kind, size) = (each(Test.all), each(3, 8, 40))
   for _ in 0..500 {
-    olds = edited_rows(edit rng, List.filled_by(size * 2 / 3, id => Row { id, version: 1 }), size)
+    olds =
+      edited_rows(edit rng, List.filled_by(size * 2 / 3, key => Row { key, contents: 1 }), size)
     news = edited_rows(edit rng, olds, size)
-    patch = make_patch(olds, news, row => row.id, (a, b) => has_changed(kind, a, b))
+    patch = make_patch(olds, news, row => row.key, (a, b) => has_changed(kind, a, b))
     if kind != :always {
-      expect fit_patch(olds, patch, row => row.id, (a, b) => has_changed(kind, a, b))
-        == plan(olds, news, row => row.id, (a, b) => has_changed(kind, a, b))
+      expect fit_patch(olds, patch, row => row.key, (a, b) => has_changed(kind, a, b))
+        == plan(olds, news, row => row.key, (a, b) => has_changed(kind, a, b))
     }
 
     for rows in [edited_rows(edit rng, olds, size), edited_rows(edit rng, news, size)] {
@@ -187,12 +187,12 @@ test "a patch is fitted as the model says, to its own lists and to edited ones" 
 fn random_placement(edit rng: random.Rng, size: Int) -> Placement<Row, Int> {
   place: Place<Int> = if rng.below(size) == 0 { :front } else { :after(rng.below(size)) }
   row = random_row(edit rng, size)
-  if rng.below(2) == 0 { :insert(row, place) } else { :move(row.id, place) }
+  if rng.below(2) == 0 { :insert(row, place) } else { :move(row.key, place) }
 }
 
 fn random_update(edit rng: random.Rng, size: Int) -> Update<Row> {
   (was, other) = (random_row(edit rng, size), random_row(edit rng, size))
-  Update { was, becomes: if rng.below(8) == 0 { other } else { Row { ..other, id: was.id } } }
+  Update { was, becomes: if rng.below(8) == 0 { other } else { Row { ..other, key: was.key } } }
 }
 
 test "a patch of random edits is refused or fitted as the model says" {
@@ -205,7 +205,7 @@ test "a patch of random edits is refused or fitted as the model says" {
       placed: List.filled_by(rng.below(5), _ => random_placement(edit rng, size)),
     }
 
-    var rows = edited_rows(edit rng, List.filled_by(size, id => Row { id, version: 1 }), size)
+    var rows = edited_rows(edit rng, List.filled_by(size, key => Row { key, contents: 1 }), size)
     if rng.below(10) == 0 { rows.push(random_row(edit rng, size)) }
     outcome = checked_outcome(rows, patch, kind)
     expect outcome == plain_outcome(rows, patch, kind)

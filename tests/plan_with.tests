@@ -1,24 +1,20 @@
 // Tests `plan_with` as a toolkit would use it, and what no claim can say: when it calls the user's
 // functions, and the order of its steps.
-import reconcile { Step, apply, plan, plan_with }
+import reconcile { Step, apply, plan_with }
+import ./helpers { Id, Row, Widget, differs, distinct_rows, plan_items, widgets_of }
 
-type Id = Int where 0 <= it < 12
-data Row { id: Id, is_bold: Bool }
-
-fn distinct(rows: [Row]) -> List<Row> { Map.of(rows, row => (row.id, row)).values() }
-
-fn position_of(id: Id, rows: [Row]) -> Int? { rows.find_where(row => row.id == id) }
+fn position_of(key: Int, rows: [Row]) -> Int? { rows.find_where(row => row.key == key) }
 
 fn plan_positions(old_rows: [Row], new_rows: [Row], in_use: Id?) -> List<Step<Size>> {
-  plan_with(old_rows, new_rows, row => row.id, (a, b) => a != b, at => at, in_use)
+  plan_with(old_rows, new_rows, row => row.key, differs, at => at, in_use)
 }
 
 test "its steps are plan's, with positions in place of items" (
-  olds: List<Row>,
-  news: List<Row>,
+  olds: List<(Id, Bool)>,
+  news: List<(Id, Bool)>,
   in_use: Id?,
 ) {
-  (old_rows, new_rows) = (distinct(olds), distinct(news))
+  (old_rows, new_rows) = (distinct_rows(olds), distinct_rows(news))
   steps: List<Step<Row>> = plan_positions(old_rows, new_rows, in_use).map(step => match step {
     :remove(at) => :remove(at)
     :insert(at, position) => :insert(at, new_rows[position])
@@ -26,49 +22,47 @@ test "its steps are plan's, with positions in place of items" (
     :move(from, to) => :move(from, to)
   })
 
-  expect steps == plan(old_rows, new_rows, row => row.id, (a, b) => a != b, in_use)
+  expect steps == plan_items(old_rows, new_rows, in_use)
 }
 
-unique type Widget { row: Row, is_rebuilt: Bool }
-
 test "a widget is built once for each new or changed row, and no other" (
-  olds: List<Row>,
-  news: List<Row>,
+  olds: List<(Id, Bool)>,
+  news: List<(Id, Bool)>,
   in_use: Id?,
 ) {
-  (old_rows, new_rows) = (distinct(olds), distinct(news))
-  var widgets = old_rows.map(row => Widget { row, is_rebuilt: false }), built = List<Row>()
+  (old_rows, new_rows) = (distinct_rows(olds), distinct_rows(news))
+  var widgets = widgets_of(old_rows), built = List<Row>()
   steps = plan_with(
     old_rows,
     new_rows,
-    row => row.id,
-    (a, b) => a != b,
+    row => row.key,
+    differs,
     at => {
       built.push(new_rows[at])
-      Widget { row: new_rows[at], is_rebuilt: true }
+      Widget { item: new_rows[at], is_rebuilt: true }
     },
     in_use,
   )
 
   apply(edit widgets, steps)
   expect built == new_rows.filter(row => not old_rows.has(row))
-  expect widgets.map(widget => widget.row) == new_rows
-  expect widgets.all(widget => widget.is_rebuilt == not old_rows.has(widget.row))
+  expect widgets.map(widget => widget.item) == new_rows
+  expect widgets.all(widget => widget.is_rebuilt == not old_rows.has(widget.item))
 }
 
 test "each item is keyed once, and each shared pair is compared once, old item first" (
-  olds: List<Row>,
-  news: List<Row>,
+  olds: List<(Id, Bool)>,
+  news: List<(Id, Bool)>,
   in_use: Id?,
 ) {
-  (old_rows, new_rows) = (distinct(olds), distinct(news))
+  (old_rows, new_rows) = (distinct_rows(olds), distinct_rows(news))
   var keyed = List<Row>(), compared = List<(Row, Row)>()
   _ = plan_with(
     old_rows,
     new_rows,
     row => {
       keyed.push(row)
-      row.id
+      row.key
     },
     (a, b) => {
       compared.push((a, b))
@@ -79,7 +73,7 @@ test "each item is keyed once, and each shared pair is compared once, old item f
   )
 
   expect keyed == old_rows + new_rows
-  expect compared == new_rows.filter_map(row => (old_rows[try position_of(row.id, old_rows)], row))
+  expect compared == new_rows.filter_map(row => (old_rows[try position_of(row.key, old_rows)], row))
 }
 
 test "nothing is compared or built for lists that are refused" {
@@ -98,20 +92,20 @@ test "nothing is compared or built for lists that are refused" {
 fn turn_of(step: Step<Row>, rows: [Row], new_rows: [Row]) -> (Int, Int)? {
   match step {
     :remove(at) => (-1, -at)
-    :insert(_, row) => (try position_of(row.id, new_rows), 0)
-    :move(from, _) => (try position_of(rows[from].id, new_rows), 0)
-    :update(_, row) => (try position_of(row.id, new_rows), 1)
+    :insert(_, row) => (try position_of(row.key, new_rows), 0)
+    :move(from, _) => (try position_of(rows[from].key, new_rows), 0)
+    :update(_, row) => (try position_of(row.key, new_rows), 1)
   }
 }
 
 test "removals come first, from the back, and the rest follow in the new list's order" (
-  olds: List<Row>,
-  news: List<Row>,
+  olds: List<(Id, Bool)>,
+  news: List<(Id, Bool)>,
   in_use: Id?,
 ) {
-  (old_rows, new_rows) = (distinct(olds), distinct(news))
+  (old_rows, new_rows) = (distinct_rows(olds), distinct_rows(news))
   var rows = copy old_rows, turns = List<(Int, Int)>()
-  for step in plan(old_rows, new_rows, row => row.id, (a, b) => a != b, in_use) {
+  for step in plan_items(old_rows, new_rows, in_use) {
     turns.push(try turn_of(step, rows, new_rows))
     apply(edit rows, [step])
   }

@@ -1,11 +1,8 @@
 // Tests `plan` as a user would call it, against rules that are written from the spec.
 import random
 import reconcile { Step, apply, plan, plan_with }
-
-data Row { id: Int, version: Int = 0 }
-
-fn plan_rows(old_rows: [Row], new_rows: [Row], in_use: Int? = none) -> List<Step<Row>> {
-  plan(old_rows, new_rows, row => row.id, (a, b) => a.version != b.version, in_use)
+import ./helpers {
+  Id, Row, Widget, checked_moves, distinct_rows, plan_items, random_rows, rows_of, widgets_of,
 }
 
 fn plan_letters(from: Str, to: Str) -> List<Step<Char>> {
@@ -65,18 +62,15 @@ test "an item can be a borrow" {
   expect steps == [:remove(0), :insert(1, "c")]
 }
 
-unique type Widget { id: Int }
-
-fn widgets_of(ids: [Int]) -> List<Widget> { ids.map(id => Widget { id }) }
-
 test "items that can't be copied are planned by their positions" {
-  steps = plan_with(widgets_of([1, 2]), widgets_of([2, 3]), w => w.id, (_, _) => false, at => at)
+  (olds, news) = (widgets_of(rows_of([1, 2])), widgets_of(rows_of([2, 3])))
+  steps = plan_with(olds, news, widget => widget.item.key, (_, _) => false, at => at)
   expect steps == [:remove(0), :insert(1, 1)]
 }
 
 test "steps can build and rearrange widgets, and only the new one is built" {
   (old_ids, new_ids) = ([1, 2, 3], [3, 4, 1])
-  var widgets = widgets_of(old_ids), built = 0
+  var widgets = widgets_of(rows_of(old_ids)), built = 0
   steps = plan_with(
     old_ids,
     new_ids,
@@ -84,30 +78,12 @@ test "steps can build and rearrange widgets, and only the new one is built" {
     (_, _) => false,
     at => {
       built += 1
-      Widget { id: new_ids[at] }
+      Widget { item: Row { key: new_ids[at] } }
     },
   )
 
   apply(edit widgets, steps)
-  expect widgets.map(widget => widget.id) == new_ids and built == 1
-}
-
-// Plans, and runs the steps one at a time, checking that each is needed. Returns each move's id.
-fn checked_moves(old_rows: [Row], new_rows: [Row], in_use: Int? = none) -> List<Int> {
-  var rows = copy old_rows, moves = List<Int>()
-  for step in plan_rows(old_rows, new_rows, in_use) {
-    match step {
-      :remove(at) => expect not new_rows.any(row => row.id == rows[at].id)
-      :insert(_, added) => expect not old_rows.any(row => row.id == added.id)
-      :update(at, row) => expect rows[at].id == row.id and rows[at].version != row.version
-      :move(from, _) => moves.push(rows[from].id)
-    }
-
-    apply(edit rows, [step])
-  }
-
-  expect rows == new_rows
-  moves
+  expect widgets.map(widget => widget.item.key) == new_ids and built == 1
 }
 
 // The fewest moves that take `start` to each of its orders, by trying every move breadth first.
@@ -131,8 +107,6 @@ fn distances_from(start: List<Int>, fixed: Int? = none) -> Map<List<Int>, Int> {
 
   distances
 }
-
-fn rows_of(ids: [Int]) -> List<Row> { ids.map(id => Row { id }) }
 
 test "every order of up to seven items takes as few moves as a search of all scripts finds" {
   ids = List.filled_by(each(0..8), id => id)
@@ -159,7 +133,7 @@ fn common_length(a: [Row], b: [Row]) -> Int {
   var lengths = List.filled(a.size + 1, List.filled(b.size + 1, 0))
   for i, x in a {
     for j, y in b {
-      lengths[i + 1][j + 1] = if x.id == y.id {
+      lengths[i + 1][j + 1] = if x.key == y.key {
         lengths[i][j] + 1
       } else {
         max(lengths[i][j + 1], lengths[i + 1][j])
@@ -171,15 +145,15 @@ fn common_length(a: [Row], b: [Row]) -> Int {
 }
 
 fn check_plan(old_rows: [Row], new_rows: [Row]) {
-  shared_count = old_rows.count(row => new_rows.any(other => other.id == row.id))
+  shared_count = old_rows.count(row => new_rows.any(other => other.key == row.key))
   expect checked_moves(old_rows, new_rows).size == shared_count - common_length(old_rows, new_rows)
-  expect plan_rows(old_rows, old_rows) == []
+  expect plan_items(old_rows, old_rows) == []
 }
 
 // Whether the id is in both lists, and no longest common subsequence has it.
 fn has_to_move(old_rows: [Row], new_rows: [Row], id: Int) -> Bool {
-  from = old_rows.find_where(row => row.id == id) else return false
-  to = new_rows.find_where(row => row.id == id) else return false
+  from = old_rows.find_where(row => row.key == id) else return false
+  to = new_rows.find_where(row => row.key == id) else return false
   before = common_length(old_rows[..from], new_rows[..to])
   after = common_length(old_rows[from + 1..], new_rows[to + 1..])
   before + 1 + after < common_length(old_rows, new_rows)
@@ -190,14 +164,8 @@ fn check_in_use(old_rows: [Row], new_rows: [Row], id: Int) {
   expect moves.size == usual_moves.size
   expect moves.has(id) == has_to_move(old_rows, new_rows, id)
   if moves.has(id) == usual_moves.has(id) {
-    expect plan_rows(old_rows, new_rows, id) == plan_rows(old_rows, new_rows)
+    expect plan_items(old_rows, new_rows, id) == plan_items(old_rows, new_rows)
   }
-}
-
-type Id = Int where 0 <= it < 12
-
-fn distinct_rows(entries: [(Id, Bool)]) -> List<Row> {
-  Map.of(entries, ((id, is_edited)) => (id, Row { id, version: Int(is_edited) })).values()
 }
 
 test "short lists are reconciled" (olds: List<(Id, Bool)>, news: List<(Id, Bool)>) {
@@ -206,13 +174,6 @@ test "short lists are reconciled" (olds: List<(Id, Bool)>, news: List<(Id, Bool)
 
 test "short lists are reconciled around each key" (olds: List<(Id, Bool)>, news: List<(Id, Bool)>) {
   for id in 0..12 { check_in_use(distinct_rows(olds), distinct_rows(news), id) }
-}
-
-fn random_rows(edit rng: random.Rng) -> List<Row> {
-  var rows = List.filled_by(200, id => Row { id, version: rng.below(2) })
-  rows.retain(_ => rng.below(5) > 0)
-  for _ in 0..rng.below(150) { rows.swap(rng.below(rows.size), rng.below(rows.size)) }
-  rows
 }
 
 test "longer lists are reconciled, from nearly in order to shuffled" {
