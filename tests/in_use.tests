@@ -1,6 +1,11 @@
 // Tests naming the item that's in use, as a user would.
+import random
 import reconcile { Step, plan, plan_with }
-import ./helpers { Id, Song, checked_moves, differs, plan_items, song, songs, widgets_of }
+import ./helpers {
+  Id, Row, Song, checked_moves, differs, distinct_rows, plan_items, random_rows, rows_of, song,
+  songs, widgets_of,
+}
+import ./plain_moves { distances_from, has_to_move }
 
 fn plan_songs(from: Str, to: Str, in_use: Text?) -> List<Step<Song>> {
   plan_items(songs(from), songs(to), in_use)
@@ -91,4 +96,37 @@ test "the key may be a text, a borrow or a record" {
   expect plan(olds, news, person => (1, person.name[..]), (_, _) => false, (1, bo.name[..]))
     == [:move(0, 1)]
   expect plan_swap(ann, bo, bo) == [:move(0, 1)]
+}
+
+test "of up to six items, the one in use moves only if every shortest script moves it" {
+  ids = List.filled_by(each(1..7), id => id)
+  distances = distances_from(ids)
+  for in_use in ids {
+    distances_around = distances_from(ids, in_use)
+    for order, distance in distances {
+      moves = checked_moves(rows_of(ids), rows_of(order), in_use)
+      expect moves.size == distance
+      expect moves.has(in_use) == (distances_around[order] > distance)
+    }
+  }
+}
+
+fn check_in_use(old_rows: [Row], new_rows: [Row], id: Int) {
+  (moves, usual_moves) = (checked_moves(old_rows, new_rows, id), checked_moves(old_rows, new_rows))
+  expect moves.size == usual_moves.size
+  expect moves.has(id) == has_to_move(old_rows, new_rows, id)
+  if moves.has(id) == usual_moves.has(id) {
+    expect plan_items(old_rows, new_rows, id) == plan_items(old_rows, new_rows)
+  }
+}
+
+test "short lists are reconciled around each key" (olds: List<(Id, Bool)>, news: List<(Id, Bool)>) {
+  for id in 0..12 { check_in_use(distinct_rows(olds), distinct_rows(news), id) }
+}
+
+test "longer lists are reconciled around a row that would have moved" {
+  var rng = random.new(each(0..20))
+  (old_rows, new_rows) = (random_rows(edit rng), random_rows(edit rng))
+  moves = checked_moves(old_rows, new_rows)
+  for _ in 0..3 { check_in_use(old_rows, new_rows, try rng.choice(moves)) }
 }

@@ -1,7 +1,31 @@
 // Tests `plan_with` as a toolkit would use it, and what no claim can say: when it calls the user's
 // functions, and the order of its steps.
 import reconcile { Step, apply, plan_with }
-import ./helpers { Id, Row, Widget, differs, distinct_rows, plan_items, widgets_of }
+import ./helpers { Id, Row, Widget, differs, distinct_rows, plan_items, rows_of, widgets_of }
+
+test "items that can't be copied are planned by their positions" {
+  (olds, news) = (widgets_of(rows_of([1, 2])), widgets_of(rows_of([2, 3])))
+  steps = plan_with(olds, news, widget => widget.item.key, (_, _) => false, at => at)
+  expect steps == [:remove(0), :insert(1, 1)]
+}
+
+test "steps can build and rearrange widgets, and only the new one is built" {
+  (old_ids, new_ids) = ([1, 2, 3], [3, 4, 1])
+  var widgets = widgets_of(rows_of(old_ids)), built = 0
+  steps = plan_with(
+    old_ids,
+    new_ids,
+    id => id,
+    (_, _) => false,
+    at => {
+      built += 1
+      Widget { item: Row { key: new_ids[at] } }
+    },
+  )
+
+  apply(edit widgets, steps)
+  expect widgets.map(widget => widget.item.key) == new_ids and built == 1
+}
 
 fn position_of(key: Int, rows: [Row]) -> Int? { rows.find_where(row => row.key == key) }
 

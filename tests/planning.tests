@@ -1,9 +1,8 @@
 // Tests `plan` as a user would call it, against rules that are written from the spec.
 import random
-import reconcile { Step, apply, plan, plan_with }
-import ./helpers {
-  Id, Row, Widget, checked_moves, distinct_rows, plan_items, random_rows, rows_of, widgets_of,
-}
+import reconcile { Step, plan }
+import ./helpers { Id, Row, checked_moves, distinct_rows, plan_items, random_rows, rows_of }
+import ./plain_moves { common_length, distances_from }
 
 fn plan_letters(from: Str, to: Str) -> List<Step<Char>> {
   plan(from.char_list(), to.char_list(), letter => letter.lower_ascii(), (a, b) => a != b)
@@ -62,86 +61,11 @@ test "an item can be a borrow" {
   expect steps == [:remove(0), :insert(1, "c")]
 }
 
-test "items that can't be copied are planned by their positions" {
-  (olds, news) = (widgets_of(rows_of([1, 2])), widgets_of(rows_of([2, 3])))
-  steps = plan_with(olds, news, widget => widget.item.key, (_, _) => false, at => at)
-  expect steps == [:remove(0), :insert(1, 1)]
-}
-
-test "steps can build and rearrange widgets, and only the new one is built" {
-  (old_ids, new_ids) = ([1, 2, 3], [3, 4, 1])
-  var widgets = widgets_of(rows_of(old_ids)), built = 0
-  steps = plan_with(
-    old_ids,
-    new_ids,
-    id => id,
-    (_, _) => false,
-    at => {
-      built += 1
-      Widget { item: Row { key: new_ids[at] } }
-    },
-  )
-
-  apply(edit widgets, steps)
-  expect widgets.map(widget => widget.item.key) == new_ids and built == 1
-}
-
-// The fewest moves that take `start` to each of its orders, by trying every move breadth first.
-// The item `fixed` is never moved.
-fn distances_from(start: List<Int>, fixed: Int? = none) -> Map<List<Int>, Int> {
-  var distances = Map.of_pairs([(start, 0)]), waiting = Deque<List<Int>>()
-  waiting.push_back(start)
-  while waiting.pop_front() is some(order) {
-    for from in 0..order.size {
-      if order[from] == fixed { continue }
-      for to in 0..order.size {
-        var moved = copy order
-        moved.insert(to, moved.remove(from))
-        if not distances.has(moved) {
-          distances[moved] = distances[order] + 1
-          waiting.push_back(moved)
-        }
-      }
-    }
-  }
-
-  distances
-}
-
 test "every order of up to seven items takes as few moves as a search of all scripts finds" {
   ids = List.filled_by(each(0..8), id => id)
   for order, distance in distances_from(ids) {
     expect checked_moves(rows_of(ids), rows_of(order)).size == distance
   }
-}
-
-test "of up to six items, the one in use moves only if every shortest script moves it" {
-  ids = List.filled_by(each(1..7), id => id)
-  distances = distances_from(ids)
-  for in_use in ids {
-    distances_around = distances_from(ids, in_use)
-    for order, distance in distances {
-      moves = checked_moves(rows_of(ids), rows_of(order), in_use)
-      expect moves.size == distance
-      expect moves.has(in_use) == (distances_around[order] > distance)
-    }
-  }
-}
-
-// The length of a longest common subsequence, by the textbook table.
-fn common_length(a: [Row], b: [Row]) -> Int {
-  var lengths = List.filled(a.size + 1, List.filled(b.size + 1, 0))
-  for i, x in a {
-    for j, y in b {
-      lengths[i + 1][j + 1] = if x.key == y.key {
-        lengths[i][j] + 1
-      } else {
-        max(lengths[i][j + 1], lengths[i + 1][j])
-      }
-    }
-  }
-
-  lengths[a.size][b.size]
 }
 
 fn check_plan(old_rows: [Row], new_rows: [Row]) {
@@ -150,40 +74,11 @@ fn check_plan(old_rows: [Row], new_rows: [Row]) {
   expect plan_items(old_rows, old_rows) == []
 }
 
-// Whether the id is in both lists, and no longest common subsequence has it.
-fn has_to_move(old_rows: [Row], new_rows: [Row], id: Int) -> Bool {
-  from = old_rows.find_where(row => row.key == id) else return false
-  to = new_rows.find_where(row => row.key == id) else return false
-  before = common_length(old_rows[..from], new_rows[..to])
-  after = common_length(old_rows[from + 1..], new_rows[to + 1..])
-  before + 1 + after < common_length(old_rows, new_rows)
-}
-
-fn check_in_use(old_rows: [Row], new_rows: [Row], id: Int) {
-  (moves, usual_moves) = (checked_moves(old_rows, new_rows, id), checked_moves(old_rows, new_rows))
-  expect moves.size == usual_moves.size
-  expect moves.has(id) == has_to_move(old_rows, new_rows, id)
-  if moves.has(id) == usual_moves.has(id) {
-    expect plan_items(old_rows, new_rows, id) == plan_items(old_rows, new_rows)
-  }
-}
-
 test "short lists are reconciled" (olds: List<(Id, Bool)>, news: List<(Id, Bool)>) {
   check_plan(distinct_rows(olds), distinct_rows(news))
-}
-
-test "short lists are reconciled around each key" (olds: List<(Id, Bool)>, news: List<(Id, Bool)>) {
-  for id in 0..12 { check_in_use(distinct_rows(olds), distinct_rows(news), id) }
 }
 
 test "longer lists are reconciled, from nearly in order to shuffled" {
   var rng = random.new(each(0..50))
   check_plan(random_rows(edit rng), random_rows(edit rng))
-}
-
-test "longer lists are reconciled around a row that would have moved" {
-  var rng = random.new(each(0..20))
-  (old_rows, new_rows) = (random_rows(edit rng), random_rows(edit rng))
-  moves = checked_moves(old_rows, new_rows)
-  for _ in 0..3 { check_in_use(old_rows, new_rows, try rng.choice(moves)) }
 }
