@@ -45,6 +45,39 @@ test "two devices that fit each other's patches may end in different orders" {
   expect patched(sent_patch("A", "A Y"), "A X") == songs("A Y X")
 }
 
+test "a patch's move undoes a move that was made at the device, with no clash" {
+  patch = sent_patch("A B C D", "A C B D")
+  expect fit(patch, "A B D C") == [:move(3, 1)]
+  expect patched(patch, "A B D C") == songs("A C B D")
+  expect refusal(patch, "A B D") == "C gone"
+}
+
+test "patches that arrive in the wrong order fit, and give a list that the sender never had" {
+  (earlier, later) = (sent_patch("A", "A B"), sent_patch("A B", "A"))
+  expect fit(later, "A") == []
+  expect fit(earlier, "A") == [:insert(1, song("B"))]
+  expect patched(sent_patch("A", "A C"), "A B") == songs("A C B")
+}
+
+test "the order of a patch's entries makes no difference" {
+  patch = sent_patch("A B C D E F", "F X Y C1 D1 E")
+  reversed = Patch<Song, Text> {
+    removed: patch.removed.reversed(),
+    updated: patch.updated.reversed(),
+    placed: patch.placed.reversed(),
+  }
+
+  expect fit(each(patch, reversed), "A B C D E F") == [
+    :remove(1),
+    :remove(0),
+    :move(3, 0),
+    :insert(1, song("X")),
+    :insert(2, song("Y")),
+    :update(3, song("C1")),
+    :update(4, song("D1")),
+  ]
+}
+
 test "an inserted item that's there already takes its place" {
   expect fit(mixed_patch(), "X C1 E D A") is [:move(_, _), :move(_, _)]
   expect patched(mixed_patch(), "X C1 E D A") == songs("E C1 D A X")
@@ -91,6 +124,20 @@ test "the test of change is given the earlier item first" {
   }
 }
 
+fn is_far(a: Song, b: Song) -> Bool { (a.contents - b.contents).abs() > 5 }
+
+// Makes a patch with a test that ignores small differences, and fits it to a list of just A.
+fn fit_roughly(from: Str, to: Str) -> List<Step<Song>> {
+  patch = make_patch(songs(from), songs(to), item => item.key, is_far)
+  fit_patch(songs("A"), patch, item => item.key, is_far)
+}
+
+test "small differences that the test ignores add up to a clash, at a device that nobody edited" {
+  expect fit_roughly("A", "A4") == []
+  expect fit_roughly("A4", "A8") == []
+  expect fit_roughly("A8", "") fails Clashes { all: [Clash { key: "A", reason: :changed }] }
+}
+
 data Track { id: Int, title: Text, plays: Int }
 
 // Retitles a track that has 1 play, and fits that patch to a list where it has 50.
@@ -127,6 +174,14 @@ test "clashes print readably" {
 test "an item that the test says differs from itself is updated with itself, as in a plan" {
   patch = make_patch([1], [2], n => n, (_, _) => true)
   expect fit_patch([3], patch, n => n, (_, _) => true) == [:insert(0, 2), :update(1, 3)]
+}
+
+test "a patch clashes with its own list if it updates an item that differs from itself" {
+  gains = [(1, 0.0 / 0.0), (2, 0.5)]
+  patch = make_patch(gains, gains[..] + [(3, 0.5)], gain => gain.0, (a, b) => a != b)
+  expect fit_patch(gains, patch, gain => gain.0, (a, b) => a != b) fails Clashes {
+    all: [Clash { key: 1, reason: :changed }],
+  }
 }
 
 type Id { number: Int }

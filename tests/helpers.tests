@@ -47,6 +47,10 @@ pub fn plan_items<K: Ordered + Copy + Owned>(
   plan(old_items, new_items, item => item.key, differs, in_use)
 }
 
+pub fn plan_songs(from: Str, to: Str, in_use: Text? = none) -> List<Step<Song>> {
+  plan_items(songs(from), songs(to), in_use)
+}
+
 // Plans, and runs the steps one at a time, checking that each is needed. Returns each move's key.
 pub fn checked_moves<K: Ordered + Copy + Owned>(
   old_items: [Item<K>],

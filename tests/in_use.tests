@@ -2,14 +2,10 @@
 import random
 import reconcile { Step, plan, plan_with }
 import ./helpers {
-  Id, Row, Song, checked_moves, differs, distinct_rows, plan_items, random_rows, rows_of, song,
-  songs, widgets_of,
+  Id, Row, checked_moves, differs, distinct_rows, plan_items, plan_songs, random_rows, rows_of,
+  song, songs, widgets_of,
 }
 import ./plain_moves { distances_from, has_to_move }
-
-fn plan_songs(from: Str, to: Str, in_use: Text?) -> List<Step<Song>> {
-  plan_items(songs(from), songs(to), in_use)
-}
 
 test "of two neighbors that swap, the one that isn't in use moves" {
   expect plan_songs("A B C", "B A C", "B") == [:move(0, 1)]
@@ -57,6 +53,11 @@ expect plan_songs("", "", "A") == []
 test "the item in use is moved if leaving it alone would cost extra moves" {
   expect plan_songs("A B C D", "D A B C", "D") == [:move(3, 0)]
   expect plan_songs("A B C", "B C A", "A") == [:move(0, 2)]
+}
+
+test "the item in use may be moved even though it starts and ends at the same index" {
+  expect plan_songs("A B X C D", "C D X A B", "X") == [:move(3, 0), :move(4, 1), :move(4, 2)]
+  expect checked_moves(songs("A B X C D"), songs("C D X A B"), "X") == ["C", "D", "X"]
 }
 
 test "neither 'move up' nor 'move down' moves the row in use, in a list of 20" {

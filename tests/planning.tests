@@ -1,7 +1,9 @@
 // Tests `plan` as a user would call it, against rules that are written from the spec.
 import random
-import reconcile { Step, plan }
-import ./helpers { Id, Row, checked_moves, distinct_rows, plan_items, random_rows, rows_of }
+import reconcile { BadIndex, Step, apply, plan }
+import ./helpers {
+  Id, Row, checked_moves, distinct_rows, plan_items, plan_songs, random_rows, rows_of, song, songs,
+}
 import ./plain_moves { common_length, distances_from }
 
 fn plan_letters(from: Str, to: Str) -> List<Step<Char>> {
@@ -59,6 +61,29 @@ test "a key can borrow from its item" {
 test "an item can be a borrow" {
   steps = plan(["a", "b"], ["b", "c"], word => word, (a, b) => a != b)
   expect steps == [:remove(0), :insert(1, "c")]
+}
+
+test "a plan runs on any list that its indexes fit" {
+  steps = plan_songs("A B C", "B C")
+  expect steps == [:remove(0)]
+
+  var list = songs("X Y Z")
+  for rest in ["Y Z", "Z", ""] {
+    apply(edit list, steps)
+    expect list == songs(rest)
+  }
+
+  expect apply(edit list, steps) fails BadIndex { step: 0, size: 0 }
+}
+
+test "plans can be joined end to end, and applied in one call" {
+  steps = plan_songs("A B C", "C A B") + plan_songs("C A B", "B X C1")
+  expect steps
+    == [:move(2, 0), :remove(1), :move(1, 0), :insert(1, song("X")), :update(2, song("C1"))]
+
+  var list = songs("A B C")
+  apply(edit list, steps)
+  expect list == songs("B X C1")
 }
 
 test "every order of up to seven items takes as few moves as a search of all scripts finds" {
