@@ -1,15 +1,12 @@
 #!/bin/sh
 # Proves and runs separate programs whose keys are lists or arrays.
 # That takes minutes, so run it by hand, from the project's top, after you change a proof.
+#
+# The first proof may stop with Stet's own message that its cache was cleared, as it once did in
+# three runs of three. That isn't a fault in the package, and running that proof again passed.
 set -eu
 
-package=$PWD
-scratch=$(mktemp -d)
-trap 'rm -rf "$scratch"' EXIT
-
-stet new "$scratch/app" tool empty
-cd "$scratch/app"
-stet add "$package" lists/reconcile
+. test/support/scratch_project.sh
 
 # Checks a strict program with keys of the given type, and the keys for rows 1, 1.2, 1.3 and 2.
 check_keys() {

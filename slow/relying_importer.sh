@@ -4,13 +4,7 @@
 # That takes minutes, so run it by hand, from the project's top, after you change a proof.
 set -eu
 
-package=$PWD
-scratch=$(mktemp -d)
-trap 'rm -rf "$scratch"' EXIT
-
-stet new "$scratch/app" tool empty
-cd "$scratch/app"
-stet add "$package" lists/reconcile
+. test/support/scratch_project.sh
 
 cat > src/main.stet <<'END'
 import lists/reconcile

@@ -7,13 +7,7 @@
 # That takes minutes, so run it by hand, from the project's top, after you change the package.
 set -eu
 
-package=$PWD
-scratch=$(mktemp -d)
-trap 'rm -rf "$scratch"' EXIT
-
-stet new "$scratch/app" tool empty
-cd "$scratch/app"
-stet add "$package" lists/reconcile
+. test/support/scratch_project.sh
 
 cat > src/main.stet <<'END'
 must not panic

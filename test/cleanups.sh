@@ -2,13 +2,7 @@
 # Proves and runs separate programs that say `must not panic`, and whose items have a cleanup.
 set -eu
 
-package=$PWD
-scratch=$(mktemp -d)
-trap 'rm -rf "$scratch"' EXIT
-
-stet new "$scratch/app" tool empty
-cd "$scratch/app"
-stet add "$package" lists/reconcile
+. test/support/scratch_project.sh
 
 # Makes a strict program of the code on standard input. A widget's cleanup logs its number.
 write_program() {

@@ -4,9 +4,7 @@
 # `proved require` inside the package again, for its own types.
 set -eu
 
-package=$PWD
-scratch=$(mktemp -d)
-trap 'rm -rf "$scratch"' EXIT
+. test/support/scratch_project.sh
 
 # Prints README.md's code block that has the given language and number.
 readme_block() {
@@ -22,10 +20,6 @@ check_program() {
   stet run src/main.stet > "$scratch/printed"
   printf '%s\n' "$1" | diff - "$scratch/printed"
 }
-
-stet new "$scratch/app" tool empty
-cd "$scratch/app"
-stet add "$package" lists/reconcile
 
 for example in 1 2 3; do
   readme_block stet $example | check_program "$(readme_block text $example)"
