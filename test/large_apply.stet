@@ -1,9 +1,8 @@
 // Applies long plans to a million items, and prints how long each took. Shifting the list at every
 // step would take many times the limit, for each of removals, inserts and moves.
-import random
 import reconcile { BadIndex, Step }
+import ./support/large { check_time, shuffled, size }
 
-const size = 1_000_000
 const time_limit = 10s
 
 data Song { id: Int, title: Text, artist: Text }
@@ -11,16 +10,10 @@ unique type Widget { id: Int }
 
 fn numbers(start: Int, end: Int) -> List<Int> { List.filled_by(end - start, at => start + at) }
 
-fn check_time(name: Str, start: MonotonicTime) {
-  elapsed = Clock.monotonic() - start
-  Console.print("{name}: {elapsed}")
-  if elapsed > time_limit { panic("applying took too long") }
-}
-
 fn timed_apply<T>(name: Str, edit list: List<T>, take steps: List<Step<T>>) {
   start = Clock.monotonic()
   reconcile.apply(edit list, steps)
-  check_time(name, start)
+  check_time(name, start, time_limit)
 }
 
 fn check<T: Equal>(name: Str, take list: List<T>, take steps: List<Step<T>>, expected: [T]) {
@@ -34,6 +27,13 @@ fn check_plan(name: Str, old_ids: [Int], new_ids: [Int], step_count: Size) {
   check(name, copy old_ids, steps, new_ids)
 }
 
+// This plan has removals, inserts and moves together.
+fn check_shuffle(ids: [Int]) {
+  (olds, news) = (shuffled(ids[..size * 9 / 10], 3), shuffled(ids[size / 10..], 4))
+  steps = reconcile.plan(olds, news, id => id, (_, _) => false)
+  check("shuffled and partly replaced", olds, steps, news)
+}
+
 fn check_widgets(ids: [Int]) {
   wanted = ids.reversed()
   steps =
@@ -45,8 +45,7 @@ fn check_widgets(ids: [Int]) {
 
 fn check_songs(ids: [Int]) {
   songs = ids.map(id => Song { id, title: "Track {id}", artist: "Artist {id}" })
-  var rng = random.new(1), mixed = copy songs
-  rng.shuffle(edit mixed)
+  mixed = shuffled(songs, 1)
   steps = reconcile.plan(songs, mixed, song => song.id, (a, b) => a != b)
   check("shuffled songs", songs, steps, mixed)
 }
@@ -68,7 +67,7 @@ fn check_refusal(ids: [Int]) {
   steps.push(:remove(size))
   start = Clock.monotonic()
   reconcile.apply(edit list, steps) catch bad_index { refusal = bad_index }
-  check_time("refused", start)
+  check_time("refused", start, time_limit)
   if refusal != BadIndex { step: 1_500_000, size } { panic("the last step wasn't reported") }
   if list != ids { panic("a refusal changed the list") }
 }
@@ -79,7 +78,7 @@ fn check_short_calls(take list: List<Int>) {
     reconcile.apply(edit list, [:update(at, -1), :insert(size, 7), :remove(size)])
   }
 
-  check_time("100,000 short calls", start)
+  check_time("100,000 short calls", start, time_limit)
   if list != List.filled(100_000, -1) + numbers(100_000, size) {
     panic("the calls didn't give the expected list")
   }
@@ -90,6 +89,7 @@ fn main() {
   check_plan("removals", ids, ids.filter(id => id % 2 == 0), 500_000)
   check_plan("inserts", ids[500_000..], ids, 500_000)
   check_plan("reversed", ids, ids.reversed(), 999_999)
+  check_shuffle(ids)
   check_widgets(ids)
   check_songs(ids)
   check("rotated", ids, rotating_steps(), ids[500_000..] + ids[..500_000])

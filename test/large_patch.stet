@@ -1,9 +1,8 @@
 // Makes and fits patches for lists of a million items, and prints how long each took.
 import json { Json }
-import random
 import reconcile { Clashes, Damage, Patch, Step }
+import ./support/large { check_time, shuffled, size }
 
-const size = 1_000_000
 const time_limit = 10s
 
 // Shuffled keys miss the cache at most steps of a search. Quadratic time would need far longer.
@@ -11,16 +10,10 @@ const shuffled_time_limit = 60s
 
 data Message is Json { patch: Patch<Int, Int> }
 
-fn report(name: Str, start: MonotonicTime, limit: Duration = time_limit) {
-  elapsed = Clock.monotonic() - start
-  Console.print("{name}: {elapsed}")
-  if elapsed > limit { panic("that took too long") }
-}
-
 fn make(name: Str, old_ids: [Int], new_ids: [Int]) -> Patch<Int, Int> {
   start = Clock.monotonic()
   patch = reconcile.make_patch(old_ids, new_ids, id => id, (_, _) => false)
-  report("making {name}", start)
+  check_time("making {name}", start, time_limit)
   patch
 }
 
@@ -32,11 +25,11 @@ fn fit(
 ) -> List<Step<Int>> {
   start = Clock.monotonic()
   steps = reconcile.fit_patch(ids, patch, id => id, (_, _) => false) catch e {
-    report("refusing {name}", start, limit)
+    check_time("refusing {name}", start, limit)
     fail e
   }
 
-  report("fitting {name}", start, limit)
+  check_time("fitting {name}", start, limit)
   steps
 }
 
@@ -56,9 +49,7 @@ fn check_one_move(ids: [Int]) {
 }
 
 fn check_shuffle(ids: [Int]) {
-  var rng = random.new(1), olds = copy ids[..size * 9 / 10], news = copy ids[size / 10..]
-  rng.shuffle(edit olds)
-  rng.shuffle(edit news)
+  (olds, news) = (shuffled(ids[..size * 9 / 10], 1), shuffled(ids[size / 10..], 2))
   steps = fit("a shuffle", olds, make("a shuffle", olds, news), shuffled_time_limit)
   if steps != reconcile.plan(olds, news, id => id, (_, _) => false) {
     panic("the steps aren't the plan's")

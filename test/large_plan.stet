@@ -1,23 +1,21 @@
 // Plans lists of a million items in several arrangements, and prints how long each took. A plan
 // that took quadratic time would need many minutes.
-import random
 import reconcile
+import ./support/large { check_time, shuffled, size }
 
-const size = 1_000_000
 const time_limit = 60s
+const in_use_time_limit = 10s
 
 data Counts { removes: Int = 0, inserts: Int = 0, updates: Int = 0, moves: Int = 0 }
 
 fn timed_counts(name: Str, old_ids: [Int], new_ids: [Int]) -> Counts {
   start = Clock.monotonic()
-  counts_since(start, name, reconcile.plan(old_ids, new_ids, id => id, (_, _) => false))
+  steps = reconcile.plan(old_ids, new_ids, id => id, (_, _) => false)
+  check_time(name, start, time_limit)
+  count_steps(steps)
 }
 
-fn counts_since<T>(start: MonotonicTime, name: Str, steps: [reconcile.Step<T>]) -> Counts {
-  elapsed = Clock.monotonic() - start
-  Console.print("{name}: {steps.size} steps in {elapsed}")
-  if elapsed > time_limit { panic("planning took too long") }
-
+fn count_steps<T>(steps: [reconcile.Step<T>]) -> Counts {
   Counts {
     removes: steps.count(step => step is :remove(_)),
     inserts: steps.count(step => step is :insert(_, _)),
@@ -40,10 +38,8 @@ fn check_titles(ids: [Int]) {
   reversed = titles.reversed()
   start = Clock.monotonic()
   steps = reconcile.plan(titles, reversed, title => title[..], (_, _) => true)
-  check_counts(counts_since(start, "changed titles", steps), Counts {
-    updates: size,
-    moves: size - 1,
-  })
+  check_time("changed titles", start, time_limit)
+  check_counts(count_steps(steps), Counts { updates: size, moves: size - 1 })
 }
 
 // Reverses the ids around the middle one, whose index is followed through the steps.
@@ -51,8 +47,8 @@ fn check_in_use(ids: [Int]) {
   (reversed, in_use) = (ids.reversed(), size / 2)
   start = Clock.monotonic()
   steps = reconcile.plan(ids, reversed, id => id, (_, _) => false, in_use)
-  if Clock.monotonic() - start > 10s { panic("planning around an item took too long") }
-  check_counts(counts_since(start, "reversed around one", steps), Counts { moves: size - 1 })
+  check_time("reversed around one", start, in_use_time_limit)
+  check_counts(count_steps(steps), Counts { moves: size - 1 })
 
   var index = in_use
   for step in steps {
@@ -63,23 +59,6 @@ fn check_in_use(ids: [Int]) {
   }
 
   if reversed[index] != in_use { panic("the item in use ended up at {index}") }
-}
-
-fn shuffled(ids: [Int], seed: Int) -> List<Int> {
-  var rng = random.new(seed), mixed = copy ids
-  rng.shuffle(edit mixed)
-  mixed
-}
-
-// This plan has removals, inserts and moves together. test/large_apply.stet watches the time.
-fn check_applying(ids: [Int]) {
-  var list = shuffled(ids[..ids.size * 9 / 10], 3)
-  wanted = shuffled(ids[ids.size / 10..], 4)
-  steps = reconcile.plan(list, wanted, id => id, (_, _) => false)
-  start = Clock.monotonic()
-  reconcile.apply(edit list, steps)
-  Console.print("applied to {list.size} shuffled items in {Clock.monotonic() - start}")
-  if list != wanted { panic("the steps didn't give the new list") }
 }
 
 fn main() {
@@ -96,5 +75,4 @@ fn main() {
 
   check_in_use(ids)
   check_titles(mixed)
-  check_applying(ids)
 }
