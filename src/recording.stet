@@ -1,11 +1,10 @@
 // Records a plan's edits as a patch.
 import ../reconcile { Patch, Place, Placement, Update }
-import ./increasing
+import ./choice { Choice, choose }
 import ./matching { BadKey, are_sources, are_usable, is_reported }
 import ./patch_model {
   are_placements, are_removals, are_updates, is_recorded, keeps_order, key_in, place_in,
 }
-import ./script
 
 pub fn record<T: Copy, K: Ordered + Copy + Owned>(
   old_items: [T],
@@ -19,8 +18,8 @@ pub fn record<T: Copy, K: Ordered + Copy + Owned>(
 
   (old_keys, new_keys) = (old_items.map(key), new_items.map(key))
   pairing = matching.pair_keys(old_keys, new_keys)
+  Choice { is_kept, stays } = choose(pairing, in_use: none)
 
-  is_kept = script.mark_kept(pairing)
   var removed = List<T>()
   for at, item in old_items {
     invariant are_removals(old_items[..at], new_keys, key, removed)
@@ -37,8 +36,6 @@ pub fn record<T: Copy, K: Ordered + Copy + Owned>(
     }
   }
 
-  // These have to be the items that `script.write` leaves where they are when none is in use.
-  stays = increasing.mark_longest(pairing.sources)
   targets = unmarked(stays)
   placed = targets.map(at => {
     place: Place<K> = if at == 0 { :front } else { :after(new_keys[at - 1]) }

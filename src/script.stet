@@ -1,7 +1,7 @@
-// Chooses the steps for two lists whose items have been matched.
+// Writes the steps for two lists whose items have been matched.
 import ../reconcile { Step }
+import ./choice { Choice, choose }
 import ./fewest_moves
-import ./increasing
 import ./matching { Pairing }
 import ./model { Counts, all_fit, counts, histories, moves_item, origins }
 import ./writer { Writer }
@@ -59,8 +59,7 @@ pub fn write<P>(
     prove counts(result).removes == 0
   }
 
-  is_kept = mark_kept(pairing)
-  stays = increasing.mark_longest_favoring(pairing.sources, in_use)
+  Choice { is_kept, stays } = choose(pairing, in_use)
   var writer = Writer<P>.new(pairing.old_size)
 
   // Removing from the back leaves fewer items to shift when the steps run.
@@ -134,24 +133,4 @@ pub fn write<P>(
   }
 
   writer.finish()
-}
-
-// For each old position, whether its item is in the new list.
-pub fn mark_kept(pairing: Pairing) -> List<Bool> {
-  claim result.size == pairing.old_size
-  claim every position, is_kept in result {
-    is_kept == pairing.sources.any(source => source == position)
-  }
-
-  var is_kept = List.filled(pairing.old_size, false)
-  for done, source in pairing.sources {
-    // Just the sources so far have been marked.
-    invariant every position, was_seen in is_kept {
-      was_seen == any at in 0..done { pairing.sources[at] == position }
-    }
-
-    if source is some(position) { is_kept[position] = true }
-  }
-
-  is_kept
 }
