@@ -3,14 +3,16 @@
 pub module
 
 import ./src/applying
+import ./src/bad_keys { is_first_bad_key, is_reported }
 import ./src/contents
 import ./src/damage
 import ./src/fitting
-import ./src/matching { are_sources, are_usable, is_first_bad_key, is_reported }
+import ./src/matching { are_sources }
 import ./src/model { all_fit, applied, counts, histories, is_first_misfit, moves_item, origins }
 import ./src/patch_model { are_clashes, has_no_clash, is_patched, is_recorded, is_undamaged }
 import ./src/recording
 import ./src/script
+import ./src/sorting { are_usable }
 
 // One edit to a list. Each index refers to the list as it stands when the step runs.
 pub type Step<T> =
@@ -21,10 +23,10 @@ pub type Step<T> =
 
 // Why two lists were refused: `:duplicate(side, first, second)` if the items at two positions have
 // the same key, or `:unordered(side, at)` if a key isn't equal to itself, as a NaN isn't.
-pub type BadKey = matching.BadKey
+pub type BadKey = bad_keys.BadKey
 
 // Which list had the bad key: `:old_list` or `:new_list`.
-pub type Side = matching.Side
+pub type Side = bad_keys.Side
 
 // The step at position `step` has an index outside the list, which would have had `size` items.
 pub data BadIndex { step: Size, size: Size }

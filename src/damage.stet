@@ -1,9 +1,9 @@
 // Checks that a patch makes sense by itself, since it may have been altered on its way.
 import ../reconcile { Patch, Place, Placement }
 import ./key_list { KeyList }
-import ./matching { are_usable }
 import ./patch_model { has_no_ring, is_undamaged, key_in, place_in }
 import ./placing
+import ./sorting { are_usable }
 
 pub table Damage | description: Str {
   unordered_key  | "has a key that can't be ordered"
@@ -77,7 +77,7 @@ fn place_of<T, K: Copy + Owned>(placement: Placement<T, K>) -> Place<K> {
 fn has_nan<V: Equal>(values: [V]) -> Bool { values.any(value => value != value) }
 
 fn listed_once<K: Ordered + Copy + Owned>(take keys: List<K>) -> KeyList<K> fails Damage {
-  KeyList.new(keys, :new_list) catch _ { fail :edited_twice }
+  KeyList.new(keys) catch _ { fail :edited_twice }
 }
 
 // Whether a key has two kinds of edit, other than a move and an update.
@@ -97,7 +97,7 @@ fn shares_place<K: Ordered + Copy + Owned>(places: [Place<K>]) -> Bool {
   claim if every place in places { place == place } { result == not are_usable(places) }
 
   leaders = places.filter_map(place => if place is :after(leader) { some(leader) } else { none })
-  _ = KeyList.new(leaders, :new_list) catch _ { return true }
+  _ = KeyList.new(leaders) catch _ { return true }
   places.count(place => place is :front) > 1
 }
 

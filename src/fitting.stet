@@ -3,15 +3,16 @@
 // A claim that calls `key` or `has_changed` says nothing if those have effects, such as logging.
 // So the facts that rule out panics are in claims of their own, which call neither.
 import ../reconcile { Clash, Clashes, Patch, Reason }
+import ./bad_keys { BadKey, is_first_bad_key }
 import ./damage { Damage, Edits, are_edits, has_sizes_of }
 import ./key_list { KeyList }
-import ./matching { BadKey, are_usable, is_first_bad_key }
 import ./ordering
 import ./patch_model {
   are_clashes, are_patched_keys, clash_for, has_no_clash, is_patched, is_patched_item, is_ring,
   is_undamaged, precedes,
 }
 import ./placing
+import ./sorting { are_usable }
 
 // A list and a patch whose keys have been checked.
 type Fitting<T, K: Ordered> {
@@ -44,7 +45,8 @@ pub fn patched<T: Copy, K: Ordered + Copy + Owned>(
   claim if succeeds { is_patched(items, patch, key, has_changed, result) }
 
   edits = damage.check(patch, key)
-  fitting = Fitting { items, found: KeyList.new(items.map(key), :old_list), patch, edits }
+  found = KeyList.new(items.map(key)) catch flaw { fail bad_keys.in_list(:old_list, flaw) }
+  fitting = Fitting { items, found, patch, edits }
   prove every id: K {
     fitting.clash(has_changed, id) == clash_for(items, patch, key, has_changed, id)
   }
@@ -200,7 +202,7 @@ fn patched_keys<K: Ordered + Copy + Owned>(found: KeyList<K>, edits: Edits<K>) -
     every i in 0..j { precedes(found.keys, unplaced[i], unplaced[j]) }
   }
 
-  list = KeyList.new(edits.placed.keys + unplaced, :new_list) catch _ {
+  list = KeyList.new(edits.placed.keys + unplaced) catch _ {
     panic("no key is both placed and unplaced")
   }
 

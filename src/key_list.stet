@@ -1,6 +1,6 @@
 // Finds keys by binary search, since they can only be compared.
-import ./matching { BadKey, Side, are_usable, is_first_bad_key }
 import ./ordering
+import ./sorting { Flaw, are_usable, is_first_flaw }
 
 // A list of keys, with no duplicate and no NaN.
 pub type KeyList<K: Ordered> {
@@ -13,13 +13,12 @@ pub type KeyList<K: Ordered> {
   claim every at in 0..@keys.size { @order.has(at) }
   claim @sorted.sorted((a, b) => a <= b)
 
-pub fn KeyList.new<K: Ordered + Copy + Owned>(take keys: List<K>, side: Side) -> KeyList<K>
-    fails BadKey {
+pub fn KeyList.new<K: Ordered + Copy + Owned>(take keys: List<K>) -> KeyList<K> fails Flaw {
   claim succeeds == are_usable(old keys)
-  claim if fails bad_key { is_first_bad_key(old keys, side, bad_key) }
+  claim if fails flaw { is_first_flaw(old keys, flaw) }
   claim if succeeds { identical(result.keys, old keys) }
 
-  order = matching.key_order(keys, side)
+  order = sorting.key_order(keys)
   sorted = order.map(at => keys[at])
   KeyList { keys, order, sorted }
 }

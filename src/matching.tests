@@ -19,12 +19,6 @@ test "floats can be keys, apart from NaN" {
   expect find_sources([(1, 1.0)], [(1, nan)]) fails :unordered(:new_list, 0)
 }
 
-test "a refusal says where the key is" {
-  expect "{BadKey.duplicate(:old_list, 0, 2)}" == "items 0 and 2 of the old list have the same key"
-  expect "{BadKey.unordered(:new_list, 1)}"
-    == "item 1 of the new list has a key that can't be ordered"
-}
-
 type FewKeys = Int where 0 <= it < 12
 
 test "it agrees with a plain search" (old_keys: List<FewKeys>, new_keys: List<FewKeys>) {

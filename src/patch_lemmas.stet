@@ -1,11 +1,11 @@
 // Facts about patches, which the rules in proved.stet rest on.
 import ../reconcile { Patch, Place }
-import ./matching { are_usable }
 import ./patch_model {
   are_patched_keys, clash_for, has_no_clash, inserts, is_in_place, is_patched, is_patched_item,
   is_recorded, is_ring, is_undamaged, is_unexpected, key_in, lacks_place, moves, place_in, removes,
   updates,
 }
+import ./sorting { are_usable }
 
 // An item that a patch neither removes nor updates is still there.
 pub proof fn keeps_others<T, K: Equal>(

@@ -1,6 +1,6 @@
 // What a patch means. The claims are written in these terms, which are never compiled.
 import ../reconcile { Clash, Patch, Place, Placement, Reason, Update }
-import ./matching { are_usable }
+import ./sorting { are_usable }
 
 pub spec fn key_in<T, K>(placement: Placement<T, K>, key: fn(T) -> K) -> K {
   match placement {

@@ -2,8 +2,8 @@
 import ../reconcile { Place }
 import ./chains
 import ./key_list { KeyList }
-import ./matching { are_usable }
 import ./patch_model { has_no_ring, is_in_place, is_ring, keeps_order }
+import ./sorting { are_usable }
 
 // The list's first keys have these places, and the rest keep their order. A key that's placed after
 // one that isn't in the list stays in order too. Returns none if the places can't all be met.

@@ -1,5 +1,5 @@
 fn arranged(letters: Str, places: [Place<Char>]) -> Text? {
-  order = try arrange(KeyList.new(letters.char_list(), :new_list), places)
+  order = try arrange(KeyList.new(letters.char_list()), places)
   order.map(letter => "{letter}").join("")
 }
 

@@ -1,10 +1,12 @@
 // Records a plan's edits as a patch.
 import ../reconcile { Patch, Place, Placement, Update }
+import ./bad_keys { BadKey, is_reported }
 import ./choice { Choice, choose }
-import ./matching { BadKey, are_sources, are_usable, is_reported }
+import ./matching
 import ./patch_model {
   are_placements, are_removals, are_updates, is_recorded, keeps_order, key_in, place_in,
 }
+import ./sorting { are_usable }
 
 pub fn record<T: Copy, K: Ordered + Copy + Owned>(
   old_items: [T],
