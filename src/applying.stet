@@ -3,6 +3,10 @@ import ../reconcile { BadIndex, Step }
 import ./model { all_fit, applied, is_first_misfit, size_after }
 import ./tree { Tree }
 
+// README.md promises that a plan of up to this many steps runs in place. Each step shifts an item
+// at most twice, so such a plan is always within the allowance below.
+const max_short_plan = 64
+
 // Steps run in place if they shift at most this many items for each item of the list, and for each
 // step. That's linear time, and for a list of numbers it's about what using a tree would cost.
 const shifts_per_item = 128
@@ -54,9 +58,7 @@ fn shifts_few<T>(list: [T], checked: Checked<T>) -> Bool {
   claim never panics
 
   steps = checked.steps
-
-  // A step shifts each item at most twice, so a short plan's shifts needn't be counted.
-  if steps.size <= shifts_per_item / 2 { return true }
+  if steps.size <= max_short_plan { return true }
 
   var size: Int = list.size, allowed = shifts_per_item * list.size + shifts_per_step * steps.size
   for done, step in steps {
@@ -109,7 +111,7 @@ fn run_in_tree<T>(edit list: List<T>, take checked: Checked<T>) {
   for done, step in take checked.steps {
     invariant tree.size == size_after(old list.size, (old checked.steps)[..done])
     invariant shelf.size <= old list.size + done
-    invariant is_shelved(applied(old list, (old checked.steps)[..done]), shelf, tree.items())
+    invariant is_shelved(applied(old list, (old checked.steps)[..done]), shelf, tree.numbers())
 
     match take step {
       :remove(at) => shelf[tree.remove(at)] = none

@@ -98,6 +98,8 @@ test "short plans run in place, and so do long ones that shift nothing" {
   expect runs_in_place(5000, [:insert(10_000, 1), :remove(10_000)])
 }
 
+expect 2 * max_short_plan <= shifts_per_item
+
 test "64 steps run in place, even if each shifts a long list twice" {
   expect has_few_shifts(List.filled(1_000_000, 0), List.filled(64, :move(0, 0)))
 }

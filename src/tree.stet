@@ -7,11 +7,11 @@ import ./model { inserted }
 // The most that a Size can count. No list and steps come near it.
 const max_size = 1 << 56
 
-// A node with more items or children than this is split in two.
+// A node with more numbers or children than this is split in two.
 const max_width = 32
 
-// A B-tree whose branches count their items. Nodes are never merged, so a leaf may be empty, and
-// the height is logarithmic in the number of items that were ever added.
+// A B-tree whose branches count their numbers. Nodes are never merged, so a leaf may be empty, and
+// the height is logarithmic in how many numbers were ever added.
 //
 // The tree is held open at one leaf, with the branches above it on a stack. That takes the place of
 // recursion, which can't be proved not to panic.
@@ -23,19 +23,20 @@ type Node = leaf(List<Size>) | branch(Branch)
 type Branch { children: List<Node>, size: Size }
   claim @children.size > 0 and @size == joined(@children).size
 
-// A branch whose child at `slot` has been taken out. `size` counts the items of the others.
+// A branch whose child at `slot` has been taken out. `size` counts the numbers of the others.
 type Fork { others: List<Node>, slot: Size, size: Size }
   claim @slot <= @others.size
   claim @size == joined(@others[..@slot]).size + joined(@others[@slot..]).size
 
 // A tree of the numbers in 0..size.
 pub fn Tree.counting(size: Size) -> Tree {
-  claim result.size == size and every at, item in result.items() { item == at }
+  claim result.size == size and every at, number in result.numbers() { number == at }
   claim never panics
 
   var tree = Tree { path: [], leaf: [], size: 0 }
   while tree.size < size {
-    invariant tree.size <= size and every at, item in tree.items() { item == size - tree.size + at }
+    invariant tree.size <= size
+      and every at, number in tree.numbers() { number == size - tree.size + at }
 
     end = size - tree.size
     start = max(end - max_width / 2, 0)
@@ -45,31 +46,31 @@ pub fn Tree.counting(size: Size) -> Tree {
   tree
 }
 
-// Adds a few items at the front. A leaf that's too wide is only split once, so many would be slow.
-fn Tree.prepend(edit self, take items: List<Size>) {
-  require @size + items.size <= max_size
-  claim identical(@items(), old items + (old self).items())
+// Adds a few numbers at the front. A wide leaf is only split once, so many would be slow.
+fn Tree.prepend(edit self, take numbers: List<Size>) {
+  require @size + numbers.size <= max_size
+  claim identical(@numbers(), old numbers + (old self).numbers())
   claim never panics
 
   _ = @seek(0)
-  @size += items.size
-  @leaf.replace_range(0, 0, items)
+  @size += numbers.size
+  @leaf.replace_range(0, 0, numbers)
 }
 
-pub fn Tree.insert(edit self, at: Size, item: Size) {
+pub fn Tree.insert(edit self, at: Size, number: Size) {
   require at <= @size < max_size
-  claim identical(@items(), inserted((old self).items(), at, item))
+  claim identical(@numbers(), inserted((old self).numbers(), at, number))
   claim never panics
 
   offset = @seek(at)
-  @leaf.insert(offset, item)
+  @leaf.insert(offset, number)
   @size += 1
 }
 
 pub fn Tree.remove(edit self, at: Size) -> Size {
   require at < @size
-  claim identical(result, (old self).items()[at])
-  claim identical(@items(), (old self).items().without(at))
+  claim identical(result, (old self).numbers()[at])
+  claim identical(@numbers(), (old self).numbers().without(at))
   claim never panics
 
   offset = @seek(at)
@@ -77,9 +78,11 @@ pub fn Tree.remove(edit self, at: Size) -> Size {
   @leaf.remove(offset)
 }
 
+// This edits the tree because only the open leaf can be read, so it has to open the one that has
+// this index. The numbers stay as they are.
 pub fn Tree.get(edit self, at: Size) -> Size {
   require at < @size
-  claim result == (old self).items()[at] and identical(@items(), (old self).items())
+  claim result == (old self).numbers()[at] and identical(@numbers(), (old self).numbers())
   claim never panics
 
   offset = @seek(at)
@@ -87,7 +90,7 @@ pub fn Tree.get(edit self, at: Size) -> Size {
 }
 
 pub fn Tree.into_list(take self) -> List<Size> {
-  claim identical(result, (old self).items())
+  claim identical(result, (old self).numbers())
   claim never panics
 
   var list = List<Size>()
@@ -96,11 +99,11 @@ pub fn Tree.into_list(take self) -> List<Size> {
   // This holds at most one branch's children for each level, so it's cheap to shift.
   var waiting: List<Node> = [@take_root()]
   while waiting.size > 0 {
-    invariant identical(list + joined(waiting), (old self).items())
+    invariant identical(list + joined(waiting), (old self).numbers())
     decreases waiting.sum(node => node_count(node))
 
     match waiting.remove(0) {
-      :leaf(items) => list.append(items)
+      :leaf(numbers) => list.append(numbers)
       :branch(branch) => waiting.replace_range(0, 0, take branch.children)
     }
   }
@@ -111,7 +114,7 @@ pub fn Tree.into_list(take self) -> List<Size> {
 // Opens the leaf that has this index, or the last leaf for the end. Returns the index within it.
 fn Tree.seek(edit self, at: Size) -> Size {
   require at <= @size
-  claim identical(@items(), (old self).items()) and @size == old @size
+  claim identical(@numbers(), (old self).numbers()) and @size == old @size
   claim before(@path).size + result == at
   claim result < @leaf.size or (result == @leaf.size and at == @size)
   claim never panics
@@ -119,7 +122,7 @@ fn Tree.seek(edit self, at: Size) -> Size {
   size = @size
   var node = @take_root(), offset = at
   loop {
-    invariant identical(before(@path) + contents(node) + after(@path), (old self).items())
+    invariant identical(before(@path) + contents(node) + after(@path), (old self).numbers())
 
     // `offset` is the same place as `at`, counted from this node's start.
     invariant before(@path).size + offset == at
@@ -127,8 +130,8 @@ fn Tree.seek(edit self, at: Size) -> Size {
     decreases node_count(node)
 
     match take node {
-      :leaf(items) => {
-        @leaf = items
+      :leaf(numbers) => {
+        @leaf = numbers
         @size = size
         return offset
       }
@@ -145,12 +148,12 @@ fn Tree.seek(edit self, at: Size) -> Size {
 
 // Closes the branches above the open leaf, and returns the root. That leaves the tree empty.
 fn Tree.take_root(edit self) -> Node {
-  claim identical(contents(result), (old self).items()) and @path.size == 0
+  claim identical(contents(result), (old self).numbers()) and @path.size == 0
   claim never panics
 
   var node: Node = :leaf(@leaf.take())
   while @path.pop() is some(fork) {
-    invariant identical(before(@path) + contents(node) + after(@path), (old self).items())
+    invariant identical(before(@path) + contents(node) + after(@path), (old self).numbers())
 
     node = fork.close(node)
   }
@@ -171,7 +174,7 @@ fn Branch.locate(self, at: Size) -> (Size, Size) {
 
   var slot: Size = 0, offset = at
   while slot < @children.size - 1 and offset >= @children[slot].size() {
-    // The children before `slot` hold the items that have been passed.
+    // The children before `slot` hold the numbers that have been passed.
     invariant slot < @children.size and joined(@children[..slot]).size + offset == at
 
     offset -= @children[slot].size()
@@ -218,8 +221,8 @@ fn Node.halves(take self) -> (Node, Node) {
   claim never panics
 
   match take self {
-    :leaf(items) => {
-      (front, back) = halve(items)
+    :leaf(numbers) => {
+      (front, back) = halve(numbers)
       (:leaf(front), :leaf(back))
     }
     :branch(branch) => {
@@ -254,35 +257,35 @@ fn Node.size(self) -> Size {
   claim result == contents(self).size
 
   match self {
-    :leaf(items) => items.size
+    :leaf(numbers) => numbers.size
     :branch(branch) => branch.size
   }
 }
 
 fn Node.width(self) -> Size {
   match self {
-    :leaf(items) => items.size
+    :leaf(numbers) => numbers.size
     :branch(branch) => branch.children.size
   }
 }
 
 // The list that the tree stands for.
-pub spec fn Tree.items(self) -> [Size] { before(@path) + @leaf + after(@path) }
+pub spec fn Tree.numbers(self) -> [Size] { before(@path) + @leaf + after(@path) }
 
 spec fn contents(node: Node) -> [Size] {
   match node {
-    :leaf(items) => items
+    :leaf(numbers) => numbers
     :branch(branch) => branch.children.flat_map(child => contents(child))
   }
 }
 
 spec fn joined(nodes: [Node]) -> [Size] { nodes.flat_map(child => contents(child)) }
 
-// The items on each side of the child that was taken out.
+// The numbers on each side of the child that was taken out.
 spec fn Fork.before(self) -> [Size] { joined(@others[..@slot]) }
 spec fn Fork.after(self) -> [Size] { joined(@others[@slot..]) }
 
-// The items on each side of the node that a path leads to.
+// The numbers on each side of the node that a path leads to.
 spec fn before(path: [Fork]) -> [Size] {
   fork = path.last() else return []
   before(path[..path.size - 1]) + fork.before()
