@@ -149,18 +149,21 @@ pub fn plan_with<T, K: Ordered, P>(
   carry: fn(Size) -> P,
   in_use: K? = none,
 ) -> List<Step<P>> fails BadKey {
-  spec old_keys = old_items.map(key)
-  spec new_keys = new_items.map(key)
-
   from carry
 
   // These are the claims on `plan`, with `carry(at)` in place of each new item.
-  claim succeeds == (are_usable(old_keys) and are_usable(new_keys))
-  claim if fails bad_key { is_reported(old_keys, new_keys, bad_key) }
+  claim succeeds == (are_usable(old_items.map(key)) and are_usable(new_items.map(key)))
+  claim if fails bad_key { is_reported(old_items.map(key), new_items.map(key), bad_key) }
   claim if succeeds { all_fit(old_items.size, result) }
-  claim if succeeds { keeps_shared(old_keys, new_keys, result) }
-  claim if succeeds { has_fewest_moves(old_keys, new_keys, result) }
-  claim if succeeds { spares_in_use(old_keys, new_keys, in_use, result) }
+  claim if succeeds { keeps_shared(old_items.map(key), new_items.map(key), result) }
+  claim if succeeds {
+    has_fewest_moves(old_items.map(key), new_items.map(key), result)
+  }
+
+  claim if succeeds {
+    spares_in_use(old_items.map(key), new_items.map(key), in_use, result)
+  }
+
   claim if succeeds {
     carries_changes(old_items, new_items, has_changed, carry, result)
   }
@@ -173,15 +176,15 @@ pub fn plan_with<T, K: Ordered, P>(
     result.size == 0 or any item in old_items { has_changed(item, item) }
   }
 
-  (old_ids, new_ids) = (old_items.map(key), new_items.map(key))
-  pairing = matching.pair_keys(old_ids, new_ids)
+  (old_keys, new_keys) = (old_items.map(key), new_items.map(key))
+  pairing = matching.pair_keys(old_keys, new_keys)
   proof matching.count_unmatched(old_keys, new_keys, pairing.sources)
   prove every at, item in new_items {
     (pairing.sources[at] is some(from) and has_changed(old_items[from], item))
       == old_items.any(old_item => key(old_item) == key(item) and has_changed(old_item, item))
   }
 
-  in_use_at = if in_use is some(id) { new_ids.find(id) } else { none }
+  in_use_at = if in_use is some(id) { new_keys.find(id) } else { none }
   script.write(pairing, (from, to) => has_changed(old_items[from], new_items[to]), carry, in_use_at)
 }
 

@@ -178,7 +178,7 @@ fn edited_keys<K: Ordered + Copy + Owned>(edits: Edits<K>) -> List<K> {
   } by {
     if sorted.find(key) is some(at) and keys.find(sorted[at]) is some(kept) {
       // These three are all equal.
-      ordering.chain(keys[kept], sorted[at], key)
+      ordering.order_is_transitive(keys[kept], sorted[at], key)
     }
   }
 

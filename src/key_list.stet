@@ -32,8 +32,8 @@ pub fn KeyList.find(self, key: K) -> Size? {
   // The keys before that rank are less, and those after it are greater.
   proof if key == key {
     prove every at, other in @sorted { other != key or at == rank } by {
-      if at < rank { ordering.chain(other, @sorted[rank - 1], key) }
-      if at > rank { ordering.chain(key, @sorted[rank], other) }
+      if at < rank { ordering.order_is_transitive(other, @sorted[rank - 1], key) }
+      if at > rank { ordering.order_is_transitive(key, @sorted[rank], other) }
     }
   }
 

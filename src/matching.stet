@@ -45,12 +45,12 @@ pub fn pair_keys<K: Ordered>(old_keys: [K], new_keys: [K]) -> Pairing fails BadK
     prove every i, at in old_order { i == passed or old_keys[at] != new_keys[target] } by {
       if i < passed {
         // The earlier ones are less.
-        ordering.chain(old_keys[at], new_keys[target], new_keys[target])
+        ordering.less_is_unequal(old_keys[at], new_keys[target])
       }
 
       if i > passed {
         // The later ones are greater than the next, which isn't less than this one.
-        ordering.chain(new_keys[target], old_keys[old_order[passed]], old_keys[at])
+        ordering.order_is_transitive(new_keys[target], old_keys[old_order[passed]], old_keys[at])
       }
     }
 
@@ -61,7 +61,7 @@ pub fn pair_keys<K: Ordered>(old_keys: [K], new_keys: [K]) -> Pairing fails BadK
     // The old keys that have been passed are less than the next new key too.
     proof if new_order.get(rank + 1) is some(next) {
       prove every i in 0..passed { old_keys[old_order[i]] < new_keys[next] } by {
-        ordering.chain(old_keys[old_order[i]], new_keys[target], new_keys[next])
+        ordering.order_is_transitive(old_keys[old_order[i]], new_keys[target], new_keys[next])
       }
     }
   }

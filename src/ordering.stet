@@ -29,11 +29,16 @@ pub proof fn are_sortable<K: Ordered>(keys: [K]) {
 }
 
 // How the first of three keys that are in order compares with the last.
-pub proof fn chain<K: Ordered>(a: K, b: K, c: K) {
+pub proof fn order_is_transitive<K: Ordered>(a: K, b: K, c: K) {
   require a == a, b == b, c == c, not b < a, not c < b
   claim (a < c) == (a < b or b < c)
   claim (a < c) == (a != b or b != c)
   claim (a == c) == (a == b and b == c)
+}
+
+pub proof fn less_is_unequal<K: Ordered>(a: K, b: K) {
+  require a == a, b == b, a < b
+  claim a != b
 }
 
 // Sorted keys have no duplicate if no two neighbors are equal.
@@ -45,6 +50,6 @@ pub proof fn increase_strictly<K: Ordered>(keys: [K]) {
   claim every j in 0..keys.size {
     every i in 0..j { not keys[j] <= keys[i] }
   } by {
-    chain(keys[i], keys[j - 1], keys[j])
+    order_is_transitive(keys[i], keys[j - 1], keys[j])
   }
 }
