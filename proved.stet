@@ -1,102 +1,20 @@
-// This file is only here for its proofs, and the package's users can't import it.
+// The rules that span several calls. This file is only here for its proofs, and the package's users
+// can't import it.
 //
-// A generic function is proved for the types and closures that it's given. These calls give it
-// integers, texts, floats, lists and arrays as keys, and a table that can stand for any test of
-// whether an item changed.
-import ./reconcile { Patch, Step, apply, fit_patch, make_patch, plan, plan_with }
+// Each `pub` function makes the real calls, and its claims are the rule:
+// - `plan_and_apply`: applying a plan gives the new list.
+// - `plan_both_ways`: the key in use makes no difference to that list.
+// - `fit_and_apply`: a patch leaves no duplicate key, and harms no item that it doesn't edit.
+// - `fit_twice`: a patch that has been applied fits again with no steps.
+// - `fit_to_own_list`: a patch has the plan's effect on the list that it was made from.
+//
+// These are proved with Int keys. The rules about one call are the claims in reconcile.stet, and
+// src/proved_types.stet has the types for which those are proved.
+import ./reconcile { Patch, Step, apply, fit_patch, make_patch, plan }
 import ./src/model { applied, counts, origins }
 import ./src/patch_lemmas { fits_own_list, has_one_result, keeps_others, stays_patched }
 import ./src/patch_model { is_patched_item }
-
-pub data Item<K> { key: K, contents: Int }
-
-pub fn plan_by_number(
-  old_items: [Item<Int>],
-  new_items: [Item<Int>],
-  changes: Set<(Int, Int)>,
-  in_use: Int?,
-) -> List<Step<Item<Int>>> {
-  claim never panics
-  claim terminates
-
-  plan(
-    old_items,
-    new_items,
-    item => item.key,
-    (a, b) => changes.has((a.contents, b.contents)),
-    in_use,
-  )
-}
-
-pub fn plan_by_text(
-  old_items: [Item<Text>],
-  new_items: [Item<Text>],
-  changes: Set<(Int, Int)>,
-  in_use: Text?,
-) -> List<Step<Item<Text>>> {
-  claim never panics
-  claim terminates
-
-  plan(
-    old_items,
-    new_items,
-    item => item.key,
-    (a, b) => changes.has((a.contents, b.contents)),
-    in_use,
-  )
-}
-
-pub fn plan_by_float(
-  old_items: [Item<F64>],
-  new_items: [Item<F64>],
-  changes: Set<(Int, Int)>,
-  in_use: F64?,
-) -> List<Step<Item<F64>>> {
-  claim never panics
-  claim terminates
-
-  plan(
-    old_items,
-    new_items,
-    item => item.key,
-    (a, b) => changes.has((a.contents, b.contents)),
-    in_use,
-  )
-}
-
-// These items can't be copied. The steps carry positions, from which a caller can make anything.
-pub unique type Handle { pub key: Int, pub contents: Int }
-
-pub fn plan_by_position(
-  old_items: [Handle],
-  new_items: [Handle],
-  changes: Set<(Int, Int)>,
-  in_use: Int?,
-) -> List<Step<Size>> {
-  claim never panics
-  claim terminates
-
-  plan_with(
-    old_items,
-    new_items,
-    item => item.key,
-    (a, b) => changes.has((a.contents, b.contents)),
-    at => at,
-    in_use,
-  )
-}
-
-// These items have a cleanup, so the claims also cover the code that drops whatever holds them.
-pub unique type Widget { id: Int } cleanup release(id)
-
-fn release(_id: Int) {}
-
-pub fn apply_to_widgets(edit widgets: List<Widget>, take steps: List<Step<Widget>>) {
-  claim never panics
-  claim terminates
-
-  apply(edit widgets, steps)
-}
+import ./src/proved_types { Changes, Item, fit_to_items, plan_items }
 
 // The whole trip, through the real functions and with none of the model's terms. If the test sees
 // every change, the list becomes exactly the new one, unless either list repeats a key.
@@ -115,128 +33,19 @@ pub fn plan_and_apply(edit list: List<Item<Int>>, wanted: [Item<Int>], in_use: I
 pub fn plan_both_ways(
   olds: [Item<Int>],
   news: [Item<Int>],
-  changes: Set<(Int, Int)>,
+  changes: Changes,
   in_use: Int,
 ) -> ProofOnly<Bool> {
   claim succeeds and result
 
-  usual = plan_by_number(olds, news, changes, none) catch _ { return proof_only(true) }
-  steps = plan_by_number(olds, news, changes, in_use)
+  usual = plan_items(olds, news, changes, none) catch _ { return proof_only(true) }
+  steps = plan_items(olds, news, changes, in_use)
   proof_only(applied(olds, steps) == applied(olds, usual))
-}
-
-pub fn make_by_number(
-  old_items: [Item<Int>],
-  new_items: [Item<Int>],
-  changes: Set<(Int, Int)>,
-) -> Patch<Item<Int>, Int> {
-  claim never panics
-  claim terminates
-
-  make_patch(
-    old_items,
-    new_items,
-    item => item.key,
-    (a, b) => changes.has((a.contents, b.contents)),
-  )
-}
-
-pub fn fit_by_number(
-  items: [Item<Int>],
-  patch: Patch<Item<Int>, Int>,
-  changes: Set<(Int, Int)>,
-) -> List<Step<Item<Int>>> {
-  claim never panics
-  claim terminates
-
-  fit_patch(items, patch, item => item.key, (a, b) => changes.has((a.contents, b.contents)))
-}
-
-pub fn make_by_text(
-  old_items: [Item<Text>],
-  new_items: [Item<Text>],
-  changes: Set<(Int, Int)>,
-) -> Patch<Item<Text>, Text> {
-  claim never panics
-  claim terminates
-
-  make_patch(
-    old_items,
-    new_items,
-    item => item.key,
-    (a, b) => changes.has((a.contents, b.contents)),
-  )
-}
-
-pub fn fit_by_text(
-  items: [Item<Text>],
-  patch: Patch<Item<Text>, Text>,
-  changes: Set<(Int, Int)>,
-) -> List<Step<Item<Text>>> {
-  claim never panics
-  claim terminates
-
-  fit_patch(items, patch, item => item.key, (a, b) => changes.has((a.contents, b.contents)))
-}
-
-pub fn make_by_float(
-  old_items: [Item<F64>],
-  new_items: [Item<F64>],
-  changes: Set<(Int, Int)>,
-) -> Patch<Item<F64>, F64> {
-  claim never panics
-  claim terminates
-
-  make_patch(
-    old_items,
-    new_items,
-    item => item.key,
-    (a, b) => changes.has((a.contents, b.contents)),
-  )
-}
-
-pub fn fit_by_float(
-  items: [Item<F64>],
-  patch: Patch<Item<F64>, F64>,
-  changes: Set<(Int, Int)>,
-) -> List<Step<Item<F64>>> {
-  claim never panics
-  claim terminates
-
-  fit_patch(items, patch, item => item.key, (a, b) => changes.has((a.contents, b.contents)))
-}
-
-// Keys that are compared part by part are the hardest for the prover. Fitting sorts, searches and
-// plans, so it covers each place that depends on the keys' order.
-pub fn fit_by_list(
-  items: [Item<List<Int>>],
-  patch: Patch<Item<List<Int>>, List<Int>>,
-  changes: Set<(Int, Int)>,
-) -> List<Step<Item<List<Int>>>> {
-  claim never panics
-  claim terminates
-
-  fit_patch(items, patch, item => item.key, (a, b) => changes.has((a.contents, b.contents)))
-}
-
-pub fn fit_by_array(
-  items: [Item<[Int; 2]>],
-  patch: Patch<Item<[Int; 2]>, [Int; 2]>,
-  changes: Set<(Int, Int)>,
-) -> List<Step<Item<[Int; 2]>>> {
-  claim never panics
-  claim terminates
-
-  fit_patch(items, patch, item => item.key, (a, b) => changes.has((a.contents, b.contents)))
 }
 
 // Whatever the patch and the test, the list ends with no duplicate key, and still has each item
 // that the patch doesn't remove or update.
-pub fn fit_and_apply(
-  edit list: List<Item<Int>>,
-  patch: Patch<Item<Int>, Int>,
-  changes: Set<(Int, Int)>,
-) {
+pub fn fit_and_apply(edit list: List<Item<Int>>, patch: Patch<Item<Int>, Int>, changes: Changes) {
   claim if succeeds { list.all_distinct(item => item.key) } else { list == old list }
   claim every item in old list {
     list.has(item)
@@ -244,7 +53,7 @@ pub fn fit_and_apply(
       or patch.updated.any(update => update.was.key == item.key)
   }
 
-  steps = fit_by_number(list, patch, changes)
+  steps = fit_to_items(list, patch, changes)
   proof keeps_others(
     list,
     patch,
