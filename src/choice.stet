@@ -12,6 +12,8 @@ pub data Choice {
 pub fn choose(pairing: Pairing, in_use: Size?) -> Choice {
   require if in_use is some(at) { at < pairing.sources.size }
   claim marks_kept(pairing, result.is_kept)
+  claim result.is_kept.count(kept => not kept)
+    == range_list(0, pairing.old_size).count(at => not pairing.sources.any(source => source == at))
   claim is_increasing(pairing.sources, result.stays) and is_longest(pairing.sources, result.stays)
   claim if in_use is some(at) {
     result.stays[at] or costs_length(pairing.sources, result.stays, at)
