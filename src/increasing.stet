@@ -53,8 +53,12 @@ pub fn mark_longest_favoring(values: [Size?], favorite: Size?) -> List<Bool> {
   candidates = in_order_with(values, at, pivot)
   favoring = mark_longest(candidates)
   prove is_increasing(candidates, favoring.with_item_at(at, true))
+
+  // Without the favorite, it wouldn't be a longest one.
   prove favoring[at]
   prove is_increasing(values, favoring)
+
+  // Any subsequence that has the favorite is made of candidates, so none is longer than this one.
   prove every other: List<Bool> {
     if is_increasing(values, other) and other[at] { is_increasing(candidates, other) }
   }
